@@ -1,0 +1,14 @@
+# Notes
+
+## Open questions
+- **How thick is a pole?** The spec doesn't say. Here it's a thin line through the middle of its squares, and a swing sweeps each square that the line passes over. A pole as wide as a square could never be laid beside another.
+- **May a pole fold flat onto itself?** Here it may not, since "anything" in the swept area refuses a swing. A pole doubles back by two hinges, into the next row.
+
+## Rules that must always hold
+1. A pole never stretches, shrinks, comes apart or bends between its hinges.
+2. Nothing swings through anything. A swing is refused if something is in the area that it sweeps, even when it would land clear, and it's never refused otherwise.
+3. When my swing is refused, I'm shown just the squares that blocked it, nothing moves, and it isn't counted.
+4. No two things are ever on the same square, and no pole leaves the campsite.
+5. I win when every part of every pole is inside the bag's outline, and only then.
+6. Every level starts unpacked, and can be packed in as many moves as its known route says.
+7. My move count is the number of swings that I've made and not taken back.
