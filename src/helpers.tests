@@ -1,4 +1,5 @@
-import ./grid { Square }
+import ./camp { Camp }
+import ./grid { Area, Square }
 import ./pole { Pole }
 
 pub fn at(x: Int, y: Int) -> Square { Square { x, y } }
@@ -16,4 +17,12 @@ pub fn pole_through(joints: [(Int, Int)]) -> Pole {
   }
 
   Pole.new(squares, hinges)
+}
+
+// Returns a campsite that's 12 by 10, with a bag from (2, 4) to (5, 5).
+pub fn camp_with(poles: [Pole], trees: [Square] = []) -> Camp {
+  var site = Camp.new(Area.new(at(0, 0), 12, 10), Area.new(at(2, 4), 4, 2))
+  for each in poles { site.add_pole(each) }
+  for square in trees { site.add_obstacle(square, :tree) }
+  site
 }
