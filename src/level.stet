@@ -4,6 +4,7 @@ import ./camp { Camp, Swing }
 import ./grid { Area, Square }
 import ./packing
 import ./pole { Pole }
+import ./scenery
 
 pub type Number = Int where it >= 1
 
@@ -31,31 +32,28 @@ fn is_packed_by(start: Camp, route: [Swing]) -> Bool {
   site.is_packed()
 }
 
-// Sizes are (width, height). Unless the poles may `roam`, each keeps a segment where it was packed,
-// which tells the player where that pole belongs.
-data Recipe {
-  ground: (Int, Int),
-  bag: (Int, Int),
-  poles: Int,
-  twists: Int,
-  moves: Int,
-  may_roam: Bool = false,
+// Sizes are (width, height). Unless the poles `roam`, each keeps a segment where it was packed,
+// which tells the player where that pole belongs. Levels take these in order, and repeat the last.
+table Recipe | ground: (Int, Int) | bag: (Int, Int) | poles: Int | twists: Int | moves: Int
+    | trees: Size | roams: Bool {
+  backyard   | (15, 11) | (4, 2) | 1 | 0 | 2  | 3  | false
+  meadow     | (15, 11) | (5, 2) | 1 | 1 | 3  | 5  | false
+  orchard    | (17, 13) | (4, 3) | 1 | 0 | 4  | 7  | false
+  lakeside   | (17, 13) | (5, 3) | 2 | 0 | 4  | 8  | false
+  riverbank  | (19, 13) | (6, 3) | 2 | 1 | 5  | 10 | false
+  clearing   | (19, 15) | (6, 3) | 2 | 2 | 6  | 12 | false
+  hillside   | (21, 15) | (5, 4) | 2 | 3 | 7  | 14 | false
+  grove      | (21, 15) | (6, 4) | 3 | 3 | 8  | 16 | false
+  ridge      | (21, 15) | (6, 3) | 2 | 2 | 6  | 14 | true
+  hollow     | (23, 17) | (7, 4) | 3 | 4 | 10 | 20 | false
+  thicket    | (23, 17) | (7, 4) | 3 | 4 | 10 | 22 | true
+  wilderness | (25, 17) | (8, 4) | 4 | 5 | 12 | 26 | true
 }
 
-table recipe_for(number: Number) -> Recipe {
-  1    => Recipe { ground: (15, 11), bag: (4, 2), poles: 1, twists: 0, moves: 2 }
-  2    => Recipe { ground: (15, 11), bag: (5, 2), poles: 1, twists: 1, moves: 3 }
-  3    => Recipe { ground: (17, 13), bag: (4, 3), poles: 1, twists: 0, moves: 4 }
-  4    => Recipe { ground: (17, 13), bag: (5, 3), poles: 2, twists: 0, moves: 4 }
-  5    => Recipe { ground: (19, 13), bag: (6, 3), poles: 2, twists: 1, moves: 5 }
-  6    => Recipe { ground: (19, 15), bag: (6, 3), poles: 2, twists: 2, moves: 6 }
-  7    => Recipe { ground: (21, 15), bag: (5, 4), poles: 2, twists: 3, moves: 7 }
-  8    => Recipe { ground: (21, 15), bag: (6, 4), poles: 3, twists: 3, moves: 8 }
-  9    => Recipe { ground: (21, 15), bag: (6, 3), poles: 2, twists: 2, moves: 6, may_roam: true }
-  10   => Recipe { ground: (23, 17), bag: (7, 4), poles: 3, twists: 4, moves: 10 }
-  11   => Recipe { ground: (23, 17), bag: (7, 4), poles: 3, twists: 4, moves: 10, may_roam: true }
-  else => Recipe { ground: (25, 17), bag: (8, 4), poles: 4, twists: 5, moves: 12, may_roam: true }
-}
+fn recipe_for(number: Number) -> Recipe { Recipe.all[min(number, Recipe.all.size) - 1] }
+
+// What the level's campsite is called.
+pub fn Level.place(self) -> Text { "the {recipe_for(@number).name}" }
 
 // How many times likelier it is for an unfolding swing to straighten a bend than to make one.
 const straightening_odds = 6
@@ -66,9 +64,9 @@ pub fn generate(number: Number) -> Level {
 
   // Some packings are wound too tightly to come out, so this may take several tries.
   loop {
-    if unfold(packed_camp(recipe, edit rng), recipe, edit rng) is some((start, route)) {
-      return Level.new(number, start, route)
-    }
+    (bare, route) = unfold(packed_camp(recipe, edit rng), recipe, edit rng) else continue
+    start = scenery.furnish(bare, route, recipe.trees, edit rng) else continue
+    return Level.new(number, start, route)
   }
 }
 
@@ -90,7 +88,7 @@ fn packed_camp(recipe: Recipe, edit rng: Rng) -> Camp {
 fn unfold(packed: Camp, recipe: Recipe, edit rng: Rng) -> (Camp, List<Swing>)? {
   var site = packed, route = List<Swing>()
   while route.size < recipe.moves {
-    (swing, next) = try unfold_once(site, packed, route, recipe.may_roam, edit rng)
+    (swing, next) = try unfold_once(site, packed, route, recipe.roams, edit rng)
     route.insert(0, swing.reversed())
     site = next
   }

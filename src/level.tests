@@ -4,6 +4,7 @@ fn expect_playable(level: Level) {
   recipe = recipe_for(level.number)
   expect level.route.size == recipe.moves and level.start.poles.size == recipe.poles
   expect level.start.poles.all(each => each.squares.any(square => not level.start.bag.has(square)))
+  expect level.start.obstacles.count((_, kind) => kind is :tree) == recipe.trees
 
   var site = level.start
   for swing in level.route { site = site.after(swing) }

@@ -1,0 +1,73 @@
+// Places the cooler and the trees, clear of the known route but in the way of tempting swings.
+import random { Rng }
+import ./camp { Camp, Swing }
+import ./grid { Square }
+
+// A swing that a player might try at some point on the route.
+data Temptation { site: Camp, swing: Swing }
+
+// Returns the camp with a cooler and this many trees, or none if there's no room for them.
+pub fn furnish(start: Camp, route: [Swing], tree_count: Size, edit rng: Rng) -> Camp? {
+  var spare = spare_squares(start, route), tempting = temptations(start, route), site = start
+  rng.shuffle(edit tempting)
+
+  // The cooler is two squares wide.
+  cooler_spots = spare.filter(square => spare.has(square.shifted(1, 0)))
+  cooler = try choose_spot(cooler_spots, tempting, edit rng)
+  for square in [cooler, cooler.shifted(1, 0)] {
+    site.add_obstacle(square, :cooler)
+    rule_out(square, edit spare, edit tempting)
+  }
+
+  for _ in 0..tree_count {
+    tree = try choose_spot(spare, tempting, edit rng)
+    site.add_obstacle(tree, :tree)
+    rule_out(tree, edit spare, edit tempting)
+  }
+
+  site
+}
+
+// Lists the free squares that the route never sweeps, apart from the bag and its outline.
+fn spare_squares(start: Camp, route: [Swing]) -> List<Square> {
+  var spare = start.ground.squares(), site = start
+  spare.retain(square => start.is_free(square) and not start.bag.grown().has(square))
+  for swing in route {
+    spare.retain(square => not site.sweeps(swing, square))
+    site = site.after(swing) catch _ { panic("the route is blocked") }
+  }
+
+  spare
+}
+
+// Lists the swings that have room, but come too early or go the wrong way. Blocking those is what
+// makes the order of the moves matter.
+fn temptations(start: Camp, route: [Swing]) -> List<Temptation> {
+  var found = List<Temptation>(), site = start
+  for step, right in route {
+    wrong_side = Swing { ..right.reversed(), side: right.side.opposite }
+    for swing in route[step + 1..] + [wrong_side, right.reversed()] {
+      if site.blockers(swing).is_empty() { found.push(Temptation { site, swing }) }
+    }
+
+    site = site.after(right) catch _ { panic("the route is blocked") }
+  }
+
+  found
+}
+
+// Picks a spot in the way of the first temptation that can be blocked, or else any spot.
+fn choose_spot(spots: [Square], tempting: [Temptation], edit rng: Rng) -> Square? {
+  for each in tempting {
+    in_the_way = spots.filter(square => each.site.sweeps(each.swing, square))
+    if not in_the_way.is_empty() { return rng.choice(in_the_way) }
+  }
+
+  rng.choice(spots)
+}
+
+// Once a square is taken, the squares beside it stay empty so that obstacles don't clump.
+fn rule_out(taken: Square, edit spare: List<Square>, edit tempting: List<Temptation>) {
+  spare.retain(square => square.steps_to(taken) > 1)
+  tempting.retain(each => not each.site.sweeps(each.swing, taken))
+}
