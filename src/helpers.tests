@@ -1,5 +1,6 @@
-import ./camp { Camp }
+import ./camp { Camp, Swing }
 import ./grid { Area, Square }
+import ./level { Level }
 import ./pole { Pole }
 
 pub fn at(x: Int, y: Int) -> Square { Square { x, y } }
@@ -25,4 +26,13 @@ pub fn camp_with(poles: [Pole], trees: [Square] = []) -> Camp {
   for each in poles { site.add_pole(each) }
   for square in trees { site.add_obstacle(square, :tree) }
   site
+}
+
+pub const first_fold = Swing { pole: 0, hinge: 3, side: :tail, turn: :clockwise }
+pub const second_fold = Swing { ..first_fold, hinge: 4 }
+
+// A straight pole that's packed by two folds. A tree stops the first from going the other way.
+pub fn two_fold_level() -> Level {
+  start = camp_with([pole_through([(2, 4), (5, 4), (6, 4), (9, 4)])], [at(7, 2)])
+  Level.new(1, start, [first_fold, second_fold])
 }

@@ -1,0 +1,66 @@
+// One attempt at a level: the swings made so far, and how they compare with the known route.
+import ./camp { Blocked, Camp, Swing }
+import ./level { Level }
+
+// A swing that was made, and the camp as it was before.
+pub data Move { swing: Swing, before: Camp }
+
+pub type Game {
+  pub readonly level: Level,
+  pub readonly camp: Camp,
+  pub readonly moves: List<Move> = [],
+}
+
+// How the move count compares with the known route's.
+pub type Score = shorter_by(Int) | same | longer_by(Int)
+
+pub fn Game.new(take level: Level) -> Game { Game { camp: level.start, level } }
+
+pub fn Game.swing(edit self, swing: Swing) {
+  require @camp.has_hinge(swing)
+  claim succeeds == (old @camp).blockers(swing).is_empty()
+  claim if succeeds { @moves.size == (old @moves).size + 1 }
+  claim if succeeds { identical(@camp, (old @camp).after(swing)) }
+
+  // A refused swing changes nothing, and so isn't counted.
+  claim if fails Blocked { squares } {
+    identical(self, old self) and squares == @camp.blockers(swing)
+  }
+
+  after = @camp.after(swing)
+  @moves.push(Move { swing, before: replace(edit @camp, after) })
+}
+
+// Takes back the last swing and returns it, or returns none if there hasn't been one.
+pub fn Game.undo(edit self) -> Swing? {
+  last = try @moves.pop()
+  @camp = last.before
+  last.swing
+}
+
+// Undoing a swing leaves the game, with its move count, exactly as it was.
+pub fn undo_takes_a_swing_back(game: Game, swing: Swing) -> ProofOnly<Bool> {
+  require game.camp.has_hinge(swing)
+  claim if succeeds { result }
+
+  var played = game
+  played.swing(swing)
+  undone = played.undo()
+  proof_only(undone == swing and identical(played, game))
+}
+
+pub fn Game.restart(edit self) {
+  claim @moves.is_empty() and identical(@camp, (old @level).start)
+
+  @camp = @level.start
+  @moves.clear()
+}
+
+// This is none until the bag is packed.
+pub fn Game.score(self) -> Score? {
+  claim (result is not none) == @camp.is_packed()
+
+  if not @camp.is_packed() { return none }
+  extra = @moves.size - @level.route.size
+  if extra < 0 { :shorter_by(-extra) } else if extra == 0 { :same } else { :longer_by(extra) }
+}
