@@ -155,9 +155,9 @@ pub fn Camp.after(self, swing: Swing) -> Camp {
     }
   }
 
-  var poles = @poles
+  var poles = copy @poles
   poles[swing.pole] = moved
-  Camp { ..self, poles }
+  Camp { ..copy self, poles }
 }
 
 // Lists every swing that could be tried, whether or not it's blocked.

@@ -79,6 +79,8 @@ fn packed_camp(recipe: Recipe, edit rng: Rng) -> Camp {
   }
 
   var site = Camp.new(ground, Area.new(corner, width, height))
+
+  // allow(slow-guard): a bag has a few dozen squares.
   for each in packing.pack(site.bag, recipe.poles, recipe.twists, edit rng) { site.add_pole(each) }
   site
 }

@@ -15,12 +15,15 @@ pub fn furnish(start: Camp, route: [Swing], tree_count: Size, edit rng: Rng) -> 
   cooler_spots = spare.filter(square => spare.has(square.shifted(1, 0)))
   cooler = try choose_spot(cooler_spots, tempting, edit rng)
   for square in [cooler, cooler.shifted(1, 0)] {
+    // allow(slow-guard): the poles have a few dozen squares.
     site.add_obstacle(square, :cooler)
     rule_out(square, edit spare, edit tempting)
   }
 
   for _ in 0..tree_count {
     tree = try choose_spot(spare, tempting, edit rng)
+
+    // allow(slow-guard): the poles have a few dozen squares.
     site.add_obstacle(tree, :tree)
     rule_out(tree, edit spare, edit tempting)
   }
