@@ -1,11 +1,8 @@
 // Draws the campsite. Each square is two columns wide, so that it looks square.
 import extra/tui { Color, Frame, Style }
-import ./camp { Camp }
+import ./camp { Camp, Grip }
 import ./grid { Area, Square }
-import ./pole { Pole, Side }
-
-// The hinge that the player has picked, and the side of it that will swing.
-pub data Grip { pole: Size, hinge: Size, side: Side }
+import ./pole { Pole }
 
 // What one square shows. Its background comes from the ground, unless the style has one.
 data Tile { text: Text, style: Style }
@@ -49,7 +46,7 @@ fn paint(edit frame: Frame, site: Camp, tiles: Tiles) {
 }
 
 fn highlight_hinge(edit frame: Frame, site: Camp, tiles: Tiles, grip: Grip) {
-  square = site.poles[grip.pole].squares[grip.hinge]
+  square = site.pivot(grip)
   (column, row) = position(site, square)
   glyph = tiles.get(square)?.text.char_list().first() else panic("a hinge wasn't drawn")
   frame.put(column, row, "{glyph}", Style {

@@ -7,6 +7,9 @@ pub type Obstacle = fence | tree | cooler
 // `pole` is a position in the camp's poles, and `hinge` is one of that pole's hinges.
 pub data Swing { pole: Size, hinge: Size, side: Side, turn: Turn }
 
+// A hinge and one side of it, which could swing either way.
+pub data Grip { pole: Size, hinge: Size, side: Side }
+
 // Why a swing was refused: these squares are in its way.
 pub data Blocked { squares: List<Square> }
 
@@ -57,6 +60,14 @@ pub fn Camp.add_pole(edit self, take added: Pole) {
 }
 
 pub fn Swing.reversed(self) -> Swing { Swing { ..self, turn: @turn.opposite } }
+
+pub fn Swing.grip(self) -> Grip { Grip { pole: @pole, hinge: @hinge, side: @side } }
+
+pub fn Grip.swing(self, turn: Turn) -> Swing {
+  Swing { pole: @pole, hinge: @hinge, side: @side, turn }
+}
+
+pub fn Camp.pivot(self, grip: Grip) -> Square { @poles[grip.pole].squares[grip.hinge] }
 
 // Returns whether a swing names one of this camp's hinges.
 pub fn Camp.has_hinge(self, swing: Swing) -> Bool {

@@ -1,0 +1,91 @@
+// What the player is doing: the game, the hinge that they hold, and what their last key did.
+import ./camp { Blocked, Camp, Grip, Swing }
+import ./game { Game }
+import ./grid { Square, Turn }
+import ./level { Level }
+import ./pole { Side }
+
+// What the last key did, if there's anything to say about it.
+pub type News = nothing | refused(Swing, List<Square>) | nothing_to_undo
+
+pub table Direction | x: Int | y: Int {
+  left              | -1     | 0
+  right             | 1      | 0
+  up                | 0      | -1
+  down              | 0      | 1
+}
+
+pub type App {
+  pub readonly game: Game,
+  pub readonly grip: Grip,
+  pub readonly news: News = :nothing,
+}
+
+pub fn App.new(take level: Level) -> App {
+  App { grip: grips(level.start)[0], game: Game.new(level) }
+}
+
+// Lists every hinge, each held by the side that has more of itself outside the bag.
+fn grips(site: Camp) -> List<Grip> {
+  var found = List<Grip>()
+  for i, each in site.poles {
+    for hinge in each.hinges {
+      head = each.part(hinge, :head).count(square => not site.bag.has(square))
+      tail = each.part(hinge, :tail).count(square => not site.bag.has(square))
+      found.push(Grip { pole: i, hinge, side: if head > tail { Side.head } else { :tail } })
+    }
+  }
+
+  found
+}
+
+fn App.hold(edit self, grip: Grip) {
+  @grip = grip
+  @news = :nothing
+}
+
+// Picks the nearest hinge in this direction, and prefers those that are straight ahead.
+pub fn App.pick_toward(edit self, direction: Direction) {
+  site = @game.camp
+  from = site.pivot(@grip)
+  ahead = grips(site).filter(grip => offset(from, site.pivot(grip), direction).0 > 0)
+  nearest = ahead.min_by(grip => {
+    (forward, sideways) = offset(from, site.pivot(grip), direction)
+    forward + 2 * sideways
+  }) else return
+
+  @hold(nearest)
+}
+
+// Returns how far `to` is ahead of `from`, and how far off to either side.
+fn offset(from: Square, to: Square, direction: Direction) -> (Int, Int) {
+  (x, y) = (to.x - from.x, to.y - from.y)
+  (x * direction.x + y * direction.y, (x * direction.y + y * direction.x).abs())
+}
+
+// Steps along the hinges of each pole in turn, which is sure to reach them all.
+pub fn App.pick_along(edit self, steps: Int) {
+  all = grips(@game.camp)
+  at = all.find_where(grip => grip.pole == @grip.pole and grip.hinge == @grip.hinge)
+    else panic("the grip isn't on a hinge")
+  @hold(all[(at + steps).floor_mod(all.size)])
+}
+
+pub fn App.switch_side(edit self) { @hold(Grip { ..@grip, side: @grip.side.opposite }) }
+
+pub fn App.swing(edit self, turn: Turn) {
+  if @game.camp.is_packed() { return }
+
+  swing = @grip.swing(turn)
+  @news = :nothing
+  @game.swing(swing) catch Blocked { squares } { @news = :refused(swing, squares) }
+}
+
+pub fn App.undo(edit self) {
+  if @game.undo() is some(swing) { @hold(swing.grip()) } else { @news = :nothing_to_undo }
+}
+
+pub fn App.restart(edit self) {
+  @game.restart()
+  @hold(grips(@game.camp)[0])
+}
