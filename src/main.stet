@@ -6,6 +6,8 @@ import io
 import screen_io { ScreenIo }
 import terminal
 import extra/term_ui as ui
+import ./app { App }
+import ./level
 import ./view
 
 // Fold the tent poles back into their bag.
@@ -15,10 +17,12 @@ data Options is cli.Cli {}
 const time_to_stop = 5s
 
 // Takes over the terminal, runs the view until it ends, and then puts the terminal back.
-fn run_on_screen() -> ui.Ending {
-  var state = 0
+fn run_on_screen(edit app: App) -> ui.Ending {
+  options = ui.Options { uses_mouse: false }
   (ending, received) = terminal.full_screen(time_to_stop, screen => with ScreenIo = screen.io() {
-    ui.run(edit state, (edit _draft, edit provider) => with ui.View = edit provider { view.show() })
+    ui.run(edit app, options, (edit draft, edit provider) => with ui.View = edit provider {
+      view.show(edit draft)
+    })
   })
 
   // If a signal stopped the program, it exits by that signal once main has returned.
@@ -28,7 +32,10 @@ fn run_on_screen() -> ui.Ending {
 
 fn main() -> u8 {
   _ = cli.read<Options>("tentbag") catch e { return cli.report(e) }
-  ending = run_on_screen() catch e { return io.report(1, "tentbag: can't use the terminal: {e}") }
+  var app = App.new(level.generate(1))
+  ending = run_on_screen(edit app) catch e {
+    return io.report(1, "tentbag: can't use the terminal: {e}")
+  }
 
   match ending {
     :quit => 0

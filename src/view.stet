@@ -1,7 +1,118 @@
 // What the screen shows, and what each key does.
 import extra/term_ui as ui
+import extra/tui { Style }
+import ./app { App }
+import ./board
+import ./camp { Camp }
+import ./game { Game, Score }
+import ./grid { Square }
 
-pub fn show() {
-  ui.label("Back in the Tent Bag")
+const sidebar_width = 22
+const message_rows = 2
+
+const bold = Style { bold: true }
+const good = Style { color: :green, bold: true }
+const bad = Style { color: :red, bold: true }
+
+const key_list: List<(Str, Str)> = [
+  ("←↑↓→", "pick a hinge"),
+  ("Tab", "next hinge"),
+  ("Space", "other side"),
+  ("a", "counterclockwise"),
+  ("d", "clockwise"),
+  ("u r", "undo, restart"),
+  ("q", "quit"),
+]
+
+// This runs again after every key or timer, so change the state only inside a handler.
+pub fn show(edit app: App) {
   if ui.is_pressed(:char('q')) { ui.quit() }
+
+  ui.with_size((columns, rows) => {
+    (board_width, board_height) = board.size(app.game.camp)
+    (width, height) = (board_width + 2 + sidebar_width, board_height + 3 + message_rows)
+    if columns < width or rows < height {
+      return ui.text("This needs a window of {width} by {height}.\nEnlarge it, or press q to quit.")
+    }
+
+    handle_keys(edit app)
+    ui.column(gap: 1, padding: ((columns - width) / 2, (rows - height) / 2), () => {
+      ui.label("Back in the Tent Bag", style: bold)
+      ui.row(height: :fixed(board_height), gap: 2, () => {
+        ui.canvas(width: :fixed(board_width), (edit frame) => draw_board(edit frame, app))
+        ui.column(width: :fixed(sidebar_width), () => sidebar(app.game))
+      })
+
+      (text, style) = message(app)
+      ui.text(text, style: style)
+    })
+  })
+}
+
+fn handle_keys(edit app: App) {
+  if ui.is_pressed(:left) { app.pick_toward(:left) }
+  if ui.is_pressed(:right) { app.pick_toward(:right) }
+  if ui.is_pressed(:up) { app.pick_toward(:up) }
+  if ui.is_pressed(:down) { app.pick_toward(:down) }
+  if ui.is_pressed(:tab) { app.pick_along(1) }
+  if ui.is_pressed(:tab, mods: :shift) { app.pick_along(-1) }
+  if ui.is_pressed(:char(' ')) { app.switch_side() }
+  if ui.is_pressed(:char('a')) { app.swing(:counterclockwise) }
+  if ui.is_pressed(:char('d')) { app.swing(:clockwise) }
+  if ui.is_pressed(:char('u')) or ui.is_pressed(:backspace) { app.undo() }
+  if ui.is_pressed(:char('r')) { app.restart() }
+}
+
+fn draw_board(edit frame: tui.Frame, app: App) {
+  site = app.game.camp
+  board.draw(edit frame, site, if site.is_packed() { none } else { app.grip })
+}
+
+fn sidebar(game: Game) {
+  ui.label("Moves        {game.moves.size}", style: bold)
+  ui.label("Known route  {game.level.route.size}")
+  ui.label("")
+  for (keys, action) in key_list {
+    ui.styled_text([tui.Run { text: keys.pad_end(6), style: bold }, tui.Run { text: action }])
+  }
+}
+
+fn message(app: App) -> (Text, Style) {
+  if app.game.score() is some(score) { return (verdict(app.game, score), good) }
+
+  match app.news {
+    :nothing => ("Fold every pole into the bag's outline.\nEach corner and ● is a hinge.", Style {})
+    :refused(_, squares) => ("No room: that swing would hit {culprits(app, squares)}.", bad)
+    :nothing_to_undo => ("There's nothing to undo.", Style {})
+  }
+}
+
+fn verdict(game: Game, score: Score) -> Text {
+  comparison = match score {
+    :shorter_by(count) => "{count} fewer than the known route!"
+    :same => "the same as the known route."
+    :longer_by(count) => "{count} more than the known route."
+  }
+
+  "Packed in {game.moves.size.with_noun("move", "moves")}, {comparison}"
+}
+
+// Names each kind of thing on these squares, as in "a tree and the cooler".
+fn culprits(app: App, squares: [Square]) -> Text {
+  var names = List<Text>()
+  for square in squares {
+    names.push_unique(name_of(app.game.camp, app.grip.pole, square))
+  }
+
+  last = names.pop() else panic("nothing blocked the swing")
+  if names.is_empty() { last } else { "{names.join(", ")} and {last}" }
+}
+
+fn name_of(site: Camp, held_pole: Size, square: Square) -> Text {
+  match site.obstacles.get(square) {
+    some(:fence) => "the fence"
+    some(:tree) => "a tree"
+    some(:cooler) => "the cooler"
+    none => if site.poles[held_pole].squares.has(square) { "its own pole" } else { "another pole" }
+  }
 }

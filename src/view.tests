@@ -1,0 +1,50 @@
+import ./helpers { two_fold_level }
+import ./level { Level }
+
+fn render(edit session: ui.Session, edit app: App) -> tui.Frame {
+  session.render((edit provider) => with ui.View = edit provider { show(edit app) })
+}
+
+fn frame_after(
+  keys: Str,
+  level: Level = two_fold_level(),
+  size: (Int, Int) = (80, 24),
+) -> tui.Frame {
+  var app = App.new(level), session = ui.Session.new(size)
+  session.send_keys(keys)
+  render(edit session, edit app)
+}
+
+fn screen_after(keys: Str) -> Text { frame_after(keys).text() }
+
+test "swings are counted beside the known route" {
+  expect screen_after("").contains("Moves        0") and screen_after("").contains("Known route  2")
+  expect screen_after("d").contains("Moves        1")
+  expect screen_after(each("du", "dar", "a")).contains("Moves        0")
+}
+
+test "packing the bag compares the count with the known route" {
+  pick = each("\t", "\x1b[B", "\x1b[Z")
+  expect screen_after("d{pick}d").contains("Packed in 2 moves, the same as the known route.")
+  expect screen_after("dad{pick}d").contains("Packed in 4 moves, 2 more than the known route.")
+  expect not screen_after("d{pick}").contains("Packed")
+}
+
+test "a refusal says what's in the way" {
+  expect screen_after("a").contains("No room: that swing would hit a tree.")
+  expect screen_after("dd").contains("No room: that swing would hit its own pole.")
+}
+
+test "Space swings the other side" { expect screen_after(" ").contains("╞═════●━●━━━━━┥") }
+
+test "every campsite fits in 80 by 24, with all of its words" {
+  screen = frame_after("", level.generate(each(1..=12))).text()
+  expect screen.contains("quit") and screen.contains("is a hinge.") and not screen.contains("…")
+}
+
+test "a window that's too small says so, and takes no moves" {
+  var app = App.new(two_fold_level()), session = ui.Session.new((40, 10))
+  session.send_keys("d")
+  expect render(edit session, edit app).text().contains("needs a window of 52 by 17")
+  expect app.game.moves.is_empty()
+}
