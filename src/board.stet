@@ -1,7 +1,7 @@
 // Draws the campsite. Each square is two columns wide, so that it looks square.
 import extra/tui { Color, Frame, Style }
-import ./camp { Camp, Grip }
-import ./grid { Area, Square }
+import ./camp { Camp, Grip, Swing }
+import ./grid { Area, Square, Turn }
 import ./pole { Pole }
 
 // What one square shows. Its background comes from the ground, unless the style has one.
@@ -10,30 +10,65 @@ data Tile { text: Text, style: Style }
 // Later tiles cover earlier ones.
 type Tiles = Map<Square, Tile>
 
+type Weight = heavy | double | thin
+
+const bare_ground = "· "
 const grass: Color = :numbered(234)
 const canvas: Color = :numbered(58)
+const swept_color: Color = :numbered(52)
 const pole_colors: List<Color> = [:numbered(81), :numbered(213), :numbered(252), :numbered(141)]
 const gripped_color: Color = :numbered(226)
+
+pub table key_for(turn: Turn) -> Char {
+  :counterclockwise => 'a'
+  :clockwise        => 'd'
+}
 
 // Returns the columns and rows that a campsite takes, with its fence.
 pub fn size(site: Camp) -> (Int, Int) {
   (2 * site.ground.grown().width(), site.ground.grown().height())
 }
 
+// Draws the camp, with a faint line where each turn would take the part that's held. The line ends
+// in that turn's key.
 pub fn draw(edit frame: Frame, site: Camp, grip: Grip?) {
-  var tiles = Tiles()
-  add_ground(edit tiles, site)
-  add_obstacles(edit tiles, site)
-  add_poles(edit tiles, site, grip)
-  paint(edit frame, site, tiles)
-  if grip is some(held) { highlight_hinge(edit frame, site, tiles, held) }
+  var tiles = ground_tiles(site)
+  if grip is some(held) {
+    for turn in Turn.all {
+      add_ghost(edit tiles, site, held.swing(turn), :numbered(101))
+      label_tip(edit tiles, site, held.swing(turn))
+    }
+  }
+
+  add_things(edit tiles, site, grip)
+  paint(edit frame, site, tiles, grip)
+}
+
+// Draws the camp with the area that a refused swing would sweep, and the squares that block it.
+pub fn draw_refusal(edit frame: Frame, site: Camp, swing: Swing, blockers: [Square]) {
+  var tiles = ground_tiles(site)
+  add_ghost(edit tiles, site, swing, :numbered(229))
+  add_things(edit tiles, site, swing.grip())
+  for square, edit tile in tiles {
+    if blockers.has(square) {
+      // This is red behind white. Being reversed, it also shows where there's no color.
+      tile.style = Style { color: :numbered(196), background: :numbered(231), reverse: true }
+    } else if site.sweeps(swing, square) {
+      tile.style.background = swept_color
+      if tile.text == bare_ground {
+        tile = Tile { text: ": ", style: Style { ..tile.style, color: :numbered(174) } }
+      }
+    }
+  }
+
+  paint(edit frame, site, tiles, swing.grip())
 }
 
 fn position(site: Camp, square: Square) -> (Int, Int) {
   (2 * (square.x - site.ground.first.x + 1), square.y - site.ground.first.y + 1)
 }
 
-fn paint(edit frame: Frame, site: Camp, tiles: Tiles) {
+fn paint(edit frame: Frame, site: Camp, tiles: Tiles, grip: Grip?) {
   for square, tile in tiles {
     var style = tile.style
     if style.background is :usual {
@@ -43,6 +78,8 @@ fn paint(edit frame: Frame, site: Camp, tiles: Tiles) {
     (column, row) = position(site, square)
     frame.put(column, row, tile.text, style)
   }
+
+  if grip is some(held) { highlight_hinge(edit frame, site, tiles, held) }
 }
 
 fn highlight_hinge(edit frame: Frame, site: Camp, tiles: Tiles, grip: Grip) {
@@ -56,16 +93,19 @@ fn highlight_hinge(edit frame: Frame, site: Camp, tiles: Tiles, grip: Grip) {
   })
 }
 
-fn add_ground(edit tiles: Tiles, site: Camp) {
+fn ground_tiles(site: Camp) -> Tiles {
+  var tiles = Tiles()
   for square in site.ground.squares() {
     shade: u8 = if site.bag.has(square) { 143 } else { 239 }
-    tiles[square] = Tile { text: "· ", style: Style { color: :numbered(shade) } }
+    tiles[square] = Tile { text: bare_ground, style: Style { color: :numbered(shade) } }
   }
 
   for square in site.bag.outline() {
     text = outline_text(square, site.bag.grown())
     tiles[square] = Tile { text, style: Style { color: :numbered(179) } }
   }
+
+  tiles
 }
 
 fn outline_text(square: Square, ring: Area) -> Text {
@@ -80,6 +120,32 @@ fn outline_text(square: Square, ring: Area) -> Text {
   }
 
   "╌╌"
+}
+
+// Marks where a swing would land, in thin lines.
+fn add_ghost(edit tiles: Tiles, site: Camp, swing: Swing, color: Color) {
+  landed = site.poles[swing.pole].swung(swing.hinge, swing.side, swing.turn)
+  for at, square in landed.squares {
+    if swing.side.has(swing.hinge, at) and site.ground.has(square) {
+      (left, right, up, down) = links(landed, at)
+      text = "{line_glyph(left, right, up, down)[Int(Weight.thin)]}{if right { "─" } else { " " }}"
+      tiles[square] = Tile { text, style: Style { color } }
+    }
+  }
+}
+
+fn label_tip(edit tiles: Tiles, site: Camp, swing: Swing) {
+  squares = site.poles[swing.pole].squares
+  end = squares[if swing.side is :head { 0 } else { squares.size - 1 }]
+  tip = end.turned(site.pivot(swing.grip()), swing.turn)
+  if site.ground.has(tip) {
+    tiles[tip] = Tile { text: "{key_for(swing.turn)} ", style: Style { color: :numbered(187) } }
+  }
+}
+
+fn add_things(edit tiles: Tiles, site: Camp, grip: Grip?) {
+  add_obstacles(edit tiles, site)
+  add_poles(edit tiles, site, grip)
 }
 
 fn add_obstacles(edit tiles: Tiles, site: Camp) {
@@ -114,14 +180,12 @@ fn add_poles(edit tiles: Tiles, site: Camp, grip: Grip?) {
 // The part that will swing is drawn in double lines, so that it stands out even without color.
 fn pole_tile(each: Pole, at: Size, gripped: [Square], color: Color) -> Tile {
   here = each.squares[at]
-  joined = each.squares[max(at - 1, 0)..min(at + 2, each.squares.size)]
-  (left, right) = (joined.has(here.shifted(-1, 0)), joined.has(here.shifted(1, 0)))
-  (up, down) = (joined.has(here.shifted(0, -1)), joined.has(here.shifted(0, 1)))
+  (left, right, up, down) = links(each, at)
   is_gripped = gripped.has(here) or (right and gripped.has(here.shifted(1, 0)))
 
   is_straight_hinge = each.hinges.has(at) and ((left and right) or (up and down))
-  weight = if gripped.has(here) { 1 } else { 0 }
-  glyph = if is_straight_hinge { "●" } else { line_glyph(left, right, up, down)[weight] }
+  weight: Weight = if gripped.has(here) { :double } else { :heavy }
+  glyph = if is_straight_hinge { "●" } else { line_glyph(left, right, up, down)[Int(weight)] }
   link = if not right { " " } else if is_gripped { "═" } else { "━" }
   Tile {
     text: "{glyph}{link}",
@@ -129,16 +193,28 @@ fn pole_tile(each: Pole, at: Size, gripped: [Square], color: Color) -> Tile {
   }
 }
 
-// The heavy and the double line that join a square to these neighbors.
-table line_glyph(left: Bool, right: Bool, up: Bool, down: Bool) -> [Str; 2] {
-  true | true | _    | _    => ["━", "═"]
-  _    | _    | true | true => ["┃", "║"]
-  true | _    | true | _    => ["┛", "╝"]
-  true | _    | _    | true => ["┓", "╗"]
-  _    | true | true | _    => ["┗", "╚"]
-  _    | true | _    | true => ["┏", "╔"]
-  true | _    | _    | _    => ["┥", "╡"]
-  _    | true | _    | _    => ["┝", "╞"]
-  _    | _    | true | _    => ["┸", "╨"]
-  _    | _    | _    | _    => ["┰", "╥"]
+// Returns whether a pole goes on from this position to the left, to the right, up and down.
+fn links(each: Pole, at: Size) -> (Bool, Bool, Bool, Bool) {
+  joined = each.squares[max(at - 1, 0)..min(at + 2, each.squares.size)]
+  here = each.squares[at]
+  (
+    joined.has(here.shifted(-1, 0)),
+    joined.has(here.shifted(1, 0)),
+    joined.has(here.shifted(0, -1)),
+    joined.has(here.shifted(0, 1)),
+  )
+}
+
+// The line that joins a square to these neighbors, in each Weight.
+table line_glyph(left: Bool, right: Bool, up: Bool, down: Bool) -> [Str; 3] {
+  true | true | _    | _    => ["━", "═", "─"]
+  _    | _    | true | true => ["┃", "║", "│"]
+  true | _    | true | _    => ["┛", "╝", "┘"]
+  true | _    | _    | true => ["┓", "╗", "┐"]
+  _    | true | true | _    => ["┗", "╚", "└"]
+  _    | true | _    | true => ["┏", "╔", "┌"]
+  true | _    | _    | _    => ["┥", "╡", "╴"]
+  _    | true | _    | _    => ["┝", "╞", "╶"]
+  _    | _    | true | _    => ["┸", "╨", "╵"]
+  _    | _    | _    | _    => ["┰", "╥", "╷"]
 }

@@ -5,7 +5,7 @@ import ./app { App }
 import ./board
 import ./camp { Camp }
 import ./game { Game, Score }
-import ./grid { Square }
+import ./grid { Square, Turn }
 
 const sidebar_width = 22
 const message_rows = 2
@@ -57,15 +57,21 @@ fn handle_keys(edit app: App) {
   if ui.is_pressed(:tab) { app.pick_along(1) }
   if ui.is_pressed(:tab, mods: :shift) { app.pick_along(-1) }
   if ui.is_pressed(:char(' ')) { app.switch_side() }
-  if ui.is_pressed(:char('a')) { app.swing(:counterclockwise) }
-  if ui.is_pressed(:char('d')) { app.swing(:clockwise) }
+  for turn in Turn.all {
+    if ui.is_pressed(:char(board.key_for(turn))) { app.swing(turn) }
+  }
+
   if ui.is_pressed(:char('u')) or ui.is_pressed(:backspace) { app.undo() }
   if ui.is_pressed(:char('r')) { app.restart() }
 }
 
 fn draw_board(edit frame: tui.Frame, app: App) {
   site = app.game.camp
-  board.draw(edit frame, site, if site.is_packed() { none } else { app.grip })
+  if app.news is :refused(swing, blockers) {
+    board.draw_refusal(edit frame, site, swing, blockers)
+  } else {
+    board.draw(edit frame, site, if site.is_packed() { none } else { app.grip })
+  }
 }
 
 fn sidebar(game: Game) {

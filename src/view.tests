@@ -35,6 +35,15 @@ test "a refusal says what's in the way" {
   expect screen_after("dd").contains("No room: that swing would hit its own pole.")
 }
 
+fn has_marked_tree(frame: tui.Frame) -> Bool {
+  frame.runs().any(runs => runs.any(run => run.text == "/\\" and run.style.reverse))
+}
+
+test "a refusal shows the swept area and the blocker, until the next key" {
+  expect has_marked_tree(frame_after("a")) and not has_marked_tree(frame_after("a "))
+  expect screen_after("a").contains("│ : /\\: : ")
+}
+
 test "Space swings the other side" { expect screen_after(" ").contains("╞═════●━●━━━━━┥") }
 
 test "every campsite fits in 80 by 24, with all of its words" {
