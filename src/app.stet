@@ -19,6 +19,8 @@ pub type App {
   pub readonly game: Game,
   pub readonly grip: Grip,
   pub readonly news: News = :nothing,
+  // The games on other levels, as the player left them.
+  set_aside: Map<level.Number, Frozen<Game>> = Map(),
 }
 
 pub fn App.new(take level: Level) -> App {
@@ -78,6 +80,8 @@ pub fn App.swing(edit self, turn: Turn) {
 
   swing = @grip.swing(turn)
   @news = :nothing
+
+  // allow(slow-guard): a pole has only a few hinges.
   @game.swing(swing) catch Blocked { squares } { @news = :refused(swing, squares) }
 }
 
@@ -87,5 +91,19 @@ pub fn App.undo(edit self) {
 
 pub fn App.restart(edit self) {
   @game.restart()
+  @hold(grips(@game.camp)[0])
+}
+
+// Goes this many levels forward or back, if there's a level there.
+pub fn App.change_level(edit self, steps: Int) {
+  sum = @game.level.number.checked_add(steps) else return
+  number = level.Number.of(sum) else return
+  if not @game.moves.is_empty() { @set_aside[@game.level.number] = Frozen.of(@game) }
+  @game = if @set_aside.swap_remove(number) is some(left) {
+    left.into_owned()
+  } else {
+    Game.new(level.generate(number))
+  }
+
   @hold(grips(@game.camp)[0])
 }

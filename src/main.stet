@@ -11,7 +11,11 @@ import ./level
 import ./view
 
 // Fold the tent poles back into their bag.
-data Options is cli.Cli {}
+data Options {
+  level: level.Number = 1,  // start at level N
+}
+
+Options is cli.Cli { level as "-l --level N" }
 
 // How long the program has to finish after a signal such as SIGTERM.
 const time_to_stop = 5s
@@ -31,8 +35,8 @@ fn run_on_screen(edit app: App) -> ui.Ending {
 }
 
 fn main() -> u8 {
-  _ = cli.read<Options>("tentbag") catch e { return cli.report(e) }
-  var app = App.new(level.generate(1))
+  options = cli.read<Options>("tentbag") catch e { return cli.report(e) }
+  var app = App.new(level.generate(options.level))
   ending = run_on_screen(edit app) catch e {
     return io.report(1, "tentbag: can't use the terminal: {e}")
   }

@@ -35,3 +35,14 @@ test "it says so if there's no terminal" {
   Terminal.attached = false
   expect main() == 1 and Log.lines.any(line => line.contains("can't use the terminal"))
 }
+
+test "--level says where to start" with Env = FakeEnv { arguments: ["--level", "7"] } {
+  run_as_written()
+  Stdin.after(1s, "q")
+  expect main() == 0 and Stdout.out.contains("hillside")
+}
+
+test "a level has to be a number from 1 up"
+    with Env = FakeEnv { arguments: ["--level", each("0", "-3", "x")] } {
+  expect main() == 2 and Stdout.out.is_empty()
+}

@@ -6,6 +6,7 @@ import ./board
 import ./camp { Camp }
 import ./game { Game, Score }
 import ./grid { Square, Turn }
+import ./level { Level }
 
 const sidebar_width = 22
 const message_rows = 2
@@ -21,6 +22,7 @@ const key_list: List<(Str, Str)> = [
   ("a", "counterclockwise"),
   ("d", "clockwise"),
   ("u r", "undo, restart"),
+  ("n p", "next, previous"),
   ("q", "quit"),
 ]
 
@@ -37,7 +39,7 @@ pub fn show(edit app: App) {
 
     handle_keys(edit app)
     ui.column(gap: 1, padding: ((columns - width) / 2, (rows - height) / 2), () => {
-      ui.label("Back in the Tent Bag", style: bold)
+      title(app.game.level)
       ui.row(height: :fixed(board_height), gap: 2, () => {
         ui.canvas(width: :fixed(board_width), (edit frame) => draw_board(edit frame, app))
         ui.column(width: :fixed(sidebar_width), () => sidebar(app.game))
@@ -63,6 +65,9 @@ fn handle_keys(edit app: App) {
 
   if ui.is_pressed(:char('u')) or ui.is_pressed(:backspace) { app.undo() }
   if ui.is_pressed(:char('r')) { app.restart() }
+  if ui.is_pressed(:char('n')) { app.change_level(1) }
+  if ui.is_pressed(:char('p')) { app.change_level(-1) }
+  if app.game.camp.is_packed() and ui.is_pressed(:enter) { app.change_level(1) }
 }
 
 fn draw_board(edit frame: tui.Frame, app: App) {
@@ -72,6 +77,16 @@ fn draw_board(edit frame: tui.Frame, app: App) {
   } else {
     board.draw(edit frame, site, if site.is_packed() { none } else { app.grip })
   }
+}
+
+fn title(level: Level) {
+  ui.styled_text(
+    [
+      tui.Run { text: "Back in the Tent Bag", style: bold },
+      tui.Run { text: "   Level {level.number}, {level.place()}" },
+    ],
+    wraps: false,
+  )
 }
 
 fn sidebar(game: Game) {
@@ -100,7 +115,7 @@ fn verdict(game: Game, score: Score) -> Text {
     :longer_by(count) => "{count} more than the known route."
   }
 
-  "Packed in {game.moves.size.with_noun("move", "moves")}, {comparison}"
+  "Packed in {game.moves.size.with_noun("move", "moves")}, {comparison}\nEnter goes to the next level, and r tries again."
 }
 
 // Names each kind of thing on these squares, as in "a tree and the cooler".

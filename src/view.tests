@@ -1,5 +1,4 @@
 import ./helpers { two_fold_level }
-import ./level { Level }
 
 fn render(edit session: ui.Session, edit app: App) -> tui.Frame {
   session.render((edit provider) => with ui.View = edit provider { show(edit app) })
@@ -56,4 +55,21 @@ test "a window that's too small says so, and takes no moves" {
   session.send_keys("d")
   expect render(edit session, edit app).text().contains("needs a window of 52 by 17")
   expect app.game.moves.is_empty()
+}
+
+test "Enter goes on only from a packed bag, and n and p from anywhere" {
+  expect screen_after(each("\r", "p", "np")).contains("Level 1, the backyard")
+  expect screen_after(each("d\td\r", "n", "nnp")).contains("Level 2, the meadow")
+}
+
+test "a level is as the player left it when they come back" {
+  expect screen_after("dn").contains("Moves        0")
+  expect screen_after("dnnpp").contains("Moves        1")
+  expect screen_after("dnpunp").contains("Moves        0")
+}
+
+test "there's nothing after the largest level number" {
+  expect frame_after("n", level.generate(Int.max_value()))
+    .text()
+    .contains("Level {Int.max_value()}")
 }
