@@ -1,12 +1,12 @@
 // What the player is doing: the game, the hinge that they hold, and what their last key did.
 import ./camp { Blocked, Camp, Grip, Swing }
-import ./game { Game }
+import ./game { Game, Hint }
 import ./grid { Square, Turn }
 import ./level { Level }
 import ./pole { Side }
 
 // What the last key did, if there's anything to say about it.
-pub type News = nothing | refused(Swing, List<Square>) | nothing_to_undo
+pub type News = nothing | refused(Swing, List<Square>) | nothing_to_undo | hint(Hint)
 
 pub table Direction | x: Int | y: Int {
   left              | -1     | 0
@@ -87,6 +87,13 @@ pub fn App.swing(edit self, turn: Turn) {
 
 pub fn App.undo(edit self) {
   if @game.undo() is some(swing) { @hold(swing.grip()) } else { @news = :nothing_to_undo }
+}
+
+// Picks the hinge and side for the known route's next swing, and leaves the swing to the player.
+pub fn App.ask_for_hint(edit self) {
+  hint = @game.hint() else return
+  if hint is :swing(swing) { @grip = swing.grip() }
+  @news = :hint(hint)
 }
 
 pub fn App.restart(edit self) {

@@ -14,6 +14,9 @@ pub type Game {
 // How the move count compares with the known route's.
 pub type Score = shorter_by(Int) | same | longer_by(Int)
 
+// How to get on along the known route: make a swing, or undo this many to get back to it.
+pub type Hint = swing(Swing) | undo(Int)
+
 pub fn Game.new(take level: Level) -> Game { Game { camp: level.start, level } }
 
 pub fn Game.swing(edit self, swing: Swing) {
@@ -63,4 +66,14 @@ pub fn Game.score(self) -> Score? {
   if not @camp.is_packed() { return none }
   extra = @moves.size - @level.route.size
   if extra < 0 { :shorter_by(-extra) } else if extra == 0 { :same } else { :longer_by(extra) }
+}
+
+// This is none once the bag is packed.
+pub fn Game.hint(self) -> Hint? {
+  if @camp.is_packed() { return none }
+  if @level.next_swing(@camp) is some(swing) { return :swing(swing) }
+
+  last_on_route = @moves.find_last_where(move => @level.next_swing(move.before) is not none)
+    else panic("the game didn't start on the route")
+  :undo(@moves.size - last_on_route)
 }

@@ -34,3 +34,21 @@ test "restart goes all the way back" {
   game.restart()
   expect game.moves.is_empty() and game.camp.poles == game.level.start.poles
 }
+
+test "hints lead back to the known route, and then along it" (choices: List<u8>) {
+  var game = Game.new(level.generate(5))
+  for choice in choices {
+    swings = game.camp.swings()
+    game.swing(swings[choice % swings.size]) catch _ {}
+  }
+
+  if game.hint() is :undo(count) {
+    for _ in 0..count { _ = game.undo() }
+  }
+
+  for _ in 0..game.level.route.size {
+    if game.hint() is :swing(swing) { game.swing(swing) }
+  }
+
+  expect game.camp.is_packed() and game.hint() is none
+}

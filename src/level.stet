@@ -32,6 +32,17 @@ fn is_packed_by(start: Camp, route: [Swing]) -> Bool {
   site.is_packed()
 }
 
+// Returns the known route's next swing from here, or none if the route doesn't come this way.
+pub fn Level.next_swing(self, here: Camp) -> Swing? {
+  var site = @start
+  for swing in @route {
+    if site.poles == here.poles { return swing }
+    site = site.after(swing) catch _ { panic("the route is blocked") }
+  }
+
+  none
+}
+
 // Sizes are (width, height). Unless the poles `roam`, each keeps a segment where it was packed,
 // which tells the player where that pole belongs. Levels take these in order, and repeat the last.
 table Recipe | ground: (Int, Int) | bag: (Int, Int) | poles: Int | twists: Int | moves: Int

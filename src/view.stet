@@ -4,7 +4,7 @@ import extra/tui { Style }
 import ./app { App }
 import ./board
 import ./camp { Camp }
-import ./game { Game, Score }
+import ./game { Game, Hint, Score }
 import ./grid { Square, Turn }
 import ./level { Level }
 
@@ -22,6 +22,7 @@ const key_list: List<(Str, Str)> = [
   ("a", "counterclockwise"),
   ("d", "clockwise"),
   ("u r", "undo, restart"),
+  ("h", "hint"),
   ("n p", "next, previous"),
   ("q", "quit"),
 ]
@@ -65,6 +66,7 @@ fn handle_keys(edit app: App) {
 
   if ui.is_pressed(:char('u')) or ui.is_pressed(:backspace) { app.undo() }
   if ui.is_pressed(:char('r')) { app.restart() }
+  if ui.is_pressed(:char('h')) { app.ask_for_hint() }
   if ui.is_pressed(:char('n')) { app.change_level(1) }
   if ui.is_pressed(:char('p')) { app.change_level(-1) }
   if app.game.camp.is_packed() and ui.is_pressed(:enter) { app.change_level(1) }
@@ -105,8 +107,20 @@ fn message(app: App) -> (Text, Style) {
     :nothing => ("Fold every pole into the bag's outline.\nEach corner and ● is a hinge.", Style {})
     :refused(_, squares) => ("No room: that swing would hit {culprits(app, squares)}.", bad)
     :nothing_to_undo => ("There's nothing to undo.", Style {})
+    :hint(hint) => (advice(hint), bold)
   }
 }
+
+fn advice(hint: Hint) -> Text {
+  match hint {
+    :swing(swing) =>
+      "The known route swings this part {swing.turn.name}.\nPress {board.key_for(swing.turn)}."
+    :undo(count) =>
+      "You've left the known route, though yours may work.\nUndo {moves(count)} to get back to it."
+  }
+}
+
+fn moves(count: Int) -> Text { count.with_noun("move", "moves") }
 
 fn verdict(game: Game, score: Score) -> Text {
   comparison = match score {
@@ -115,7 +129,7 @@ fn verdict(game: Game, score: Score) -> Text {
     :longer_by(count) => "{count} more than the known route."
   }
 
-  "Packed in {game.moves.size.with_noun("move", "moves")}, {comparison}\nEnter goes to the next level, and r tries again."
+  "Packed in {moves(game.moves.size)}, {comparison}\nEnter goes to the next level, and r tries again."
 }
 
 // Names each kind of thing on these squares, as in "a tree and the cooler".

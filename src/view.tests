@@ -73,3 +73,38 @@ test "there's nothing after the largest level number" {
     .text()
     .contains("Level {Int.max_value()}")
 }
+
+test "a hint says how to get back to the known route" {
+  expect screen_after("\tdh").contains("Undo 1 move to get back to it.")
+}
+
+test "a player who does as the hints say packs every level" {
+  var app = App.new(level.generate(each(1..=12))), session = ui.Session.new((80, 24))
+  for _ in 0..app.game.level.route.size {
+    session.send_keys("h")
+    screen = render(edit session, edit app).text()
+    (_, some(rest)) = screen.cut_text("Press ") else panic("no hint")
+    session.send_keys(rest[..1])
+  }
+
+  expect render(edit session, edit app).text().contains("the same as the known route.")
+}
+
+test "any keys leave a count of the swings made and not undone" (choices: List<u8>) {
+  keys = ["a", "d", "a", "d", " ", "\t", "\x1b[A", "\x1b[B", "\x1b[C", "\x1b[D", "u", "h", "r"]
+  var app = App.new(level.generate(4)), session = ui.Session.new((80, 24))
+  var positions = List.filled(1, app.game.camp.poles)
+  for choice in choices {
+    key = keys[choice % keys.size]
+    session.send_keys(key)
+    screen = render(edit session, edit app).text()
+    if key == "r" { positions.truncate(1) }
+    if key == "u" and positions.size > 1 { _ = positions.pop() }
+    if (key == "a" or key == "d") and positions.last() != app.game.camp.poles {
+      positions.push(app.game.camp.poles)
+    }
+
+    expect positions.last() == app.game.camp.poles
+    expect screen.contains("Moves        {positions.size - 1}\n")
+  }
+}
