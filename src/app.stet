@@ -27,14 +27,14 @@ pub fn App.new(take level: Level) -> App {
   App { grip: grips(level.start)[0], game: Game.new(level) }
 }
 
-// Lists every hinge, each held by the side that has more of itself outside the bag.
+// Lists every hinge, each held by the side that has less of itself in the bag.
 fn grips(site: Camp) -> List<Grip> {
   var found = List<Grip>()
   for i, each in site.poles {
     for hinge in each.hinges {
-      head = each.part(hinge, :head).count(square => not site.bag.has(square))
-      tail = each.part(hinge, :tail).count(square => not site.bag.has(square))
-      found.push(Grip { pole: i, hinge, side: if head > tail { Side.head } else { :tail } })
+      head = each.part(hinge, :head).count(square => site.bag.has(square))
+      tail = each.part(hinge, :tail).count(square => site.bag.has(square))
+      found.push(Grip { pole: i, hinge, side: if head < tail { Side.head } else { :tail } })
     }
   }
 

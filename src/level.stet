@@ -47,18 +47,18 @@ pub fn Level.next_swing(self, here: Camp) -> Swing? {
 // which tells the player where that pole belongs. Levels take these in order, and repeat the last.
 table Recipe | ground: (Int, Int) | bag: (Int, Int) | poles: Int | twists: Int | moves: Int
     | trees: Size | roams: Bool {
-  backyard   | (15, 11) | (4, 2) | 1 | 0 | 2  | 3  | false
-  meadow     | (15, 11) | (5, 2) | 1 | 1 | 3  | 5  | false
-  orchard    | (17, 13) | (4, 3) | 1 | 0 | 4  | 7  | false
-  lakeside   | (17, 13) | (5, 3) | 2 | 0 | 4  | 8  | false
-  riverbank  | (19, 13) | (6, 3) | 2 | 1 | 5  | 10 | false
-  clearing   | (19, 15) | (6, 3) | 2 | 2 | 6  | 12 | false
-  hillside   | (21, 15) | (5, 4) | 2 | 3 | 7  | 14 | false
-  grove      | (21, 15) | (6, 4) | 3 | 3 | 8  | 16 | false
-  ridge      | (21, 15) | (6, 3) | 2 | 2 | 6  | 14 | true
-  hollow     | (23, 17) | (7, 4) | 3 | 4 | 10 | 20 | false
-  thicket    | (23, 17) | (7, 4) | 3 | 4 | 10 | 22 | true
-  wilderness | (25, 17) | (8, 4) | 4 | 5 | 12 | 26 | true
+  backyard   | (13, 9)  | (4, 2)  | 1 | 0 | 2  | 4  | false
+  meadow     | (15, 11) | (5, 2)  | 1 | 0 | 3  | 7  | false
+  orchard    | (17, 13) | (4, 3)  | 1 | 0 | 4  | 10 | false
+  lakeside   | (17, 11) | (6, 3)  | 2 | 0 | 4  | 10 | false
+  riverbank  | (17, 13) | (6, 3)  | 2 | 1 | 5  | 12 | false
+  clearing   | (19, 13) | (7, 3)  | 2 | 2 | 6  | 14 | false
+  hillside   | (19, 15) | (6, 4)  | 2 | 3 | 7  | 16 | false
+  grove      | (19, 15) | (7, 4)  | 3 | 3 | 8  | 18 | false
+  ridge      | (19, 13) | (6, 3)  | 2 | 2 | 6  | 14 | true
+  hollow     | (21, 15) | (8, 4)  | 3 | 4 | 10 | 20 | false
+  thicket    | (21, 15) | (7, 4)  | 3 | 4 | 10 | 22 | true
+  wilderness | (25, 17) | (10, 4) | 4 | 5 | 12 | 30 | true
 }
 
 fn recipe_for(number: Number) -> Recipe { Recipe.all[min(number, Recipe.all.size) - 1] }

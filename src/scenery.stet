@@ -1,7 +1,10 @@
 // Places the cooler and the trees, clear of the known route but in the way of tempting swings.
 import random { Rng }
 import ./camp { Camp, Swing }
-import ./grid { Square }
+import ./grid { Area, Square }
+
+// The more spots that are compared, the closer the trees crowd around the bag.
+const spots_compared = 4
 
 // A swing that a player might try at some point on the route.
 data Temptation { site: Camp, swing: Swing }
@@ -13,7 +16,7 @@ pub fn furnish(start: Camp, route: [Swing], tree_count: Size, edit rng: Rng) -> 
 
   // The cooler is two squares wide.
   cooler_spots = spare.filter(square => spare.has(square.shifted(1, 0)))
-  cooler = try choose_spot(cooler_spots, tempting, edit rng)
+  cooler = try choose_spot(cooler_spots, tempting, start.bag, edit rng)
   for square in [cooler, cooler.shifted(1, 0)] {
     // allow(slow-guard): the poles have a few dozen squares.
     site.add_obstacle(square, :cooler)
@@ -21,7 +24,7 @@ pub fn furnish(start: Camp, route: [Swing], tree_count: Size, edit rng: Rng) -> 
   }
 
   for _ in 0..tree_count {
-    tree = try choose_spot(spare, tempting, edit rng)
+    tree = try choose_spot(spare, tempting, start.bag, edit rng)
 
     // allow(slow-guard): the poles have a few dozen squares.
     site.add_obstacle(tree, :tree)
@@ -59,14 +62,21 @@ fn temptations(start: Camp, route: [Swing]) -> List<Temptation> {
   found
 }
 
-// Picks a spot in the way of the first temptation that can be blocked, or else any spot.
-fn choose_spot(spots: [Square], tempting: [Temptation], edit rng: Rng) -> Square? {
+// Picks a spot in the way of the first temptation that can be blocked, or else one near the bag.
+fn choose_spot(spots: [Square], tempting: [Temptation], bag: Area, edit rng: Rng) -> Square? {
   for each in tempting {
     in_the_way = spots.filter(square => each.site.sweeps(each.swing, square))
-    if not in_the_way.is_empty() { return rng.choice(in_the_way) }
+    if in_the_way.is_empty() { continue }
+
+    // The best trap leaves room to land.
+    swing = each.swing
+    landed = each.site.poles[swing.pole].swung(swing.hinge, swing.side, swing.turn)
+    return rng.choice(in_the_way.filter(square => not landed.squares.has(square)))
+      else rng.choice(in_the_way)
   }
 
-  rng.choice(spots)
+  middle = bag.first.shifted(bag.width() / 2, bag.height() / 2)
+  rng.sample(spots, spots_compared).min_by(square => square.steps_to(middle))
 }
 
 // Once a square is taken, the squares beside it stay empty so that obstacles don't clump.

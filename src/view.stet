@@ -9,6 +9,7 @@ import ./grid { Square, Turn }
 import ./level { Level }
 
 const sidebar_width = 22
+const count_rows = 3  // above the sidebar's list of keys
 const message_rows = 2
 
 const bold = Style { bold: true }
@@ -33,7 +34,8 @@ pub fn show(edit app: App) {
 
   ui.with_size((columns, rows) => {
     (board_width, board_height) = board.size(app.game.camp)
-    (width, height) = (board_width + 2 + sidebar_width, board_height + 3 + message_rows)
+    middle_height = max(board_height, count_rows + key_list.size)
+    (width, height) = (board_width + 2 + sidebar_width, middle_height + 3 + message_rows)
     if columns < width or rows < height {
       return ui.text("This needs a window of {width} by {height}.\nEnlarge it, or press q to quit.")
     }
@@ -41,7 +43,7 @@ pub fn show(edit app: App) {
     handle_keys(edit app)
     ui.column(gap: 1, padding: ((columns - width) / 2, (rows - height) / 2), () => {
       title(app.game.level)
-      ui.row(height: :fixed(board_height), gap: 2, () => {
+      ui.row(height: :fixed(middle_height), gap: 2, () => {
         ui.canvas(width: :fixed(board_width), (edit frame) => draw_board(edit frame, app))
         ui.column(width: :fixed(sidebar_width), () => sidebar(app.game))
       })
