@@ -30,14 +30,19 @@ const key_list: List<(Str, Str)> = [
 
 // This runs again after every key or timer, so change the state only inside a handler.
 pub fn show(edit app: App) {
+  // These work even if the campsite doesn't fit the window, so that nobody is stuck on one.
   if ui.is_pressed(:char('q')) { ui.quit() }
+  if ui.is_pressed(:char('n')) { app.change_level(1) }
+  if ui.is_pressed(:char('p')) { app.change_level(-1) }
 
   ui.with_size((columns, rows) => {
     (board_width, board_height) = board.size(app.game.camp)
     middle_height = max(board_height, count_rows + key_list.size)
     (width, height) = (board_width + 2 + sidebar_width, middle_height + 3 + message_rows)
     if columns < width or rows < height {
-      return ui.text("This needs a window of {width} by {height}.\nEnlarge it, or press q to quit.")
+      return ui.text(
+        "This needs a window of {width} by {height}.\np goes back a level, and q quits."
+      )
     }
 
     handle_keys(edit app)
@@ -69,8 +74,6 @@ fn handle_keys(edit app: App) {
   if ui.is_pressed(:char('u')) or ui.is_pressed(:backspace) { app.undo() }
   if ui.is_pressed(:char('r')) { app.restart() }
   if ui.is_pressed(:char('h')) { app.ask_for_hint() }
-  if ui.is_pressed(:char('n')) { app.change_level(1) }
-  if ui.is_pressed(:char('p')) { app.change_level(-1) }
   if app.game.camp.is_packed() and ui.is_pressed(:enter) { app.change_level(1) }
 }
 

@@ -108,3 +108,8 @@ test "any keys leave a count of the swings made and not undone" (choices: List<u
     expect screen.contains("Moves        {positions.size - 1}\n")
   }
 }
+
+test "p goes back from a campsite that's too large for the window" {
+  expect frame_after("nnn", size: (56, 18)).text().contains("needs a window")
+  expect frame_after("nnnppp", size: (56, 18)).text().contains("Level 1")
+}
