@@ -5,8 +5,16 @@ import ./grid { Square, Turn }
 import ./level { Level }
 import ./pole { Side }
 
-// What the last key did, if there's anything to say about it.
-pub type News = nothing | refused(Swing, List<Square>) | nothing_to_undo | hint(Hint)
+// A swing is shown in this many steps. It has already been made, so no key has to wait for them.
+pub const swing_steps = 6
+
+// What the last key did, if there's anything to show for it.
+pub type News =
+  | nothing
+  | swinging(step: Int)
+  | refused(Swing, List<Square>)
+  | nothing_to_undo
+  | hint(Hint)
 
 pub table Direction | x: Int | y: Int {
   left              | -1     | 0
@@ -79,10 +87,16 @@ pub fn App.swing(edit self, turn: Turn) {
   if @game.camp.is_packed() { return }
 
   swing = @grip.swing(turn)
-  @news = :nothing
+  @news = :swinging(1)
 
   // allow(slow-guard): a pole has only a few hinges.
   @game.swing(swing) catch Blocked { squares } { @news = :refused(swing, squares) }
+}
+
+pub fn App.advance_swing(edit self) {
+  if @news is :swinging(step) {
+    @news = if step + 1 < swing_steps { :swinging(step + 1) } else { :nothing }
+  }
 }
 
 pub fn App.undo(edit self) {

@@ -1,4 +1,5 @@
 // Draws the campsite. Each square is two columns wide, so that it looks square.
+import math { pi }
 import extra/tui { Color, Frame, Style }
 import ./camp { Camp, Grip, Swing }
 import ./grid { Area, Square, Turn }
@@ -62,6 +63,32 @@ pub fn draw_refusal(edit frame: Frame, site: Camp, swing: Swing, blockers: [Squa
   }
 
   paint(edit frame, site, tiles, swing.grip())
+}
+
+// Draws the camp with a swing this share of the way through its quarter turn.
+pub fn draw_midway(edit frame: Frame, before: Camp, swing: Swing, share: F64) {
+  moving = before.poles[swing.pole].part(swing.hinge, swing.side)
+  ground = ground_tiles(before)
+  var tiles = copy ground
+  add_things(edit tiles, before, swing.grip())
+  for square in moving {
+    tiles[square] = ground.get(square) else panic("a pole is off the ground")
+  }
+
+  angle = F64(swing.turn.sign) * share * pi / 2.0
+  for square in moving {
+    passing = rotated(square, before.pivot(swing.grip()), angle)
+    tiles[passing] = Tile { text: "• ", style: Style { color: gripped_color, bold: true } }
+  }
+
+  paint(edit frame, before, tiles, swing.grip())
+}
+
+fn rotated(square: Square, pivot: Square, angle: F64) -> Square {
+  (x, y) = (F64(square.x - pivot.x), F64(square.y - pivot.y))
+  right = (x * angle.cos() - y * angle.sin()).round().to_int() else panic("not a number")
+  down = (x * angle.sin() + y * angle.cos()).round().to_int() else panic("not a number")
+  pivot.shifted(right, down)
 }
 
 fn position(site: Camp, square: Square) -> (Int, Int) {

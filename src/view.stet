@@ -1,7 +1,7 @@
 // What the screen shows, and what each key does.
 import extra/term_ui as ui
 import extra/tui { Style }
-import ./app { App }
+import ./app { App, swing_steps }
 import ./board
 import ./camp { Camp }
 import ./game { Game, Hint, Score }
@@ -11,6 +11,7 @@ import ./level { Level }
 const sidebar_width = 22
 const count_rows = 3  // above the sidebar's list of keys
 const message_rows = 2
+const step_time = 35ms
 
 const bold = Style { bold: true }
 const good = Style { color: :green, bold: true }
@@ -34,6 +35,8 @@ pub fn show(edit app: App) {
   if ui.is_pressed(:char('q')) { ui.quit() }
   if ui.is_pressed(:char('n')) { app.change_level(1) }
   if ui.is_pressed(:char('p')) { app.change_level(-1) }
+
+  if app.news is :swinging(_) and ui.every("swing", step_time) { app.advance_swing() }
 
   ui.with_size((columns, rows) => {
     (board_width, board_height) = board.size(app.game.camp)
@@ -79,10 +82,13 @@ fn handle_keys(edit app: App) {
 
 fn draw_board(edit frame: tui.Frame, app: App) {
   site = app.game.camp
-  if app.news is :refused(swing, blockers) {
-    board.draw_refusal(edit frame, site, swing, blockers)
-  } else {
-    board.draw(edit frame, site, if site.is_packed() { none } else { app.grip })
+  match app.news {
+    :refused(swing, blockers) => board.draw_refusal(edit frame, site, swing, blockers)
+    :swinging(step) => {
+      move = app.game.moves.last() else panic("no swing was made")
+      board.draw_midway(edit frame, move.before, move.swing, F64(step) / F64(swing_steps))
+    }
+    else => board.draw(edit frame, site, if site.is_packed() { none } else { app.grip })
   }
 }
 
@@ -109,7 +115,8 @@ fn message(app: App) -> (Text, Style) {
   if app.game.score() is some(score) { return (verdict(app.game, score), good) }
 
   match app.news {
-    :nothing => ("Fold every pole into the bag's outline.\nEach corner and ● is a hinge.", Style {})
+    :nothing | :swinging(_) =>
+      ("Fold every pole into the bag's outline.\nEach corner and ● is a hinge.", Style {})
     :refused(_, squares) => ("No room: that swing would hit {culprits(app, squares)}.", bad)
     :nothing_to_undo => ("There's nothing to undo.", Style {})
     :hint(hint) => (advice(hint), bold)

@@ -113,3 +113,15 @@ test "p goes back from a campsite that's too large for the window" {
   expect frame_after("nnn", size: (56, 18)).text().contains("needs a window")
   expect frame_after("nnnppp", size: (56, 18)).text().contains("Level 1")
 }
+
+test "a swing is shown passing over the ground, and then at rest" {
+  var app = App.new(two_fold_level()), session = ui.Session.new((80, 24))
+  session.send_keys("d")
+  for _ in 1..swing_steps {
+    expect render(edit session, edit app).text().count("•") >= 3
+    session.advance(step_time)
+  }
+
+  screen = render(edit session, edit app).text()
+  expect not screen.contains("•") and screen.contains("┝━━━━━┓") and session.next_timeout() is none
+}
