@@ -2,8 +2,9 @@
 import ./camp { Blocked, Camp, Swing }
 import ./level { Level }
 
-// A swing that was made, and the camp as it was before.
-pub data Move { swing: Swing, before: Camp }
+// A swing that was made, and the camp as it was before. The screen copies the whole game at each
+// key, so old camps are shared.
+pub data Move { swing: Swing, before: Frozen<Camp> }
 
 pub type Game {
   pub readonly level: Level,
@@ -31,13 +32,13 @@ pub fn Game.swing(edit self, swing: Swing) {
   }
 
   after = @camp.after(swing)
-  @moves.push(Move { swing, before: replace(edit @camp, after) })
+  @moves.push(Move { swing, before: Frozen.of(replace(edit @camp, after)) })
 }
 
 // Takes back the last swing and returns it, or returns none if there hasn't been one.
 pub fn Game.undo(edit self) -> Swing? {
   last = try @moves.pop()
-  @camp = last.before
+  @camp = last.before.value
   last.swing
 }
 

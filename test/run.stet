@@ -1,6 +1,4 @@
-// Types into the built program, PROGRAM, on a terminal of its own, and checks what it draws.
-//
-// Keep this to starting, a key or two and quitting. Test whole screens with a ui.Session.
+// Plays the built program, PROGRAM, on a terminal of its own, and checks what it draws.
 import exec
 import net
 import settings
@@ -13,6 +11,31 @@ fn wait_for(terminal: net.Conn, edit screen: tui.Pane, text: Str) {
     output = tasks.limit_waits(10s, () => terminal.next()) catch _ { none }
     _ = screen.push(output else panic("it didn't show {text}, but {screen.frame(0).text()}"))
   }
+}
+
+fn play(terminal: net.Conn, edit screen: tui.Pane, keys: Str, expected: Str) {
+  terminal.add(keys.bytes)
+  wait_for(terminal, edit screen, expected)
+}
+
+// Swings to and fro 2,000 times on the largest campsite, and then packs it by following the hints.
+fn play_long_game(terminal: net.Conn, edit screen: tui.Pane) {
+  to_and_fro = if hinted_key(terminal, edit screen) == "a" { "ad" } else { "da" }
+  for round in 1..=20 {
+    play(terminal, edit screen, to_and_fro.repeat(50), "Moves        {100 * round}")
+  }
+
+  for count in 2_001..=2_012 {
+    key = hinted_key(terminal, edit screen)
+    play(terminal, edit screen, key, "Moves        {count}")
+    wait_for(terminal, edit screen, if count < 2_012 { "is a hinge." } else { "2000 more" })
+  }
+}
+
+fn hinted_key(terminal: net.Conn, edit screen: tui.Pane) -> Text {
+  terminal.add("h".bytes)
+  wait_for(terminal, edit screen, "Press ")
+  if screen.frame(0).text().contains("counterclockwise.") { "a" } else { "d" }
 }
 
 fn main() {
@@ -28,7 +51,12 @@ fn main() {
   :started(child) = exec.start(program, options) else panic("it didn't start")
   terminal = Exec.stream(child, :input) else panic("it has no terminal")
   var screen = tui.Pane.new(80, 24, 0)
-  wait_for(terminal, edit screen, "Back in the Tent Bag")
+  wait_for(terminal, edit screen, "Level 1, the backyard")
+  play(terminal, edit screen, "a", "No room: that swing would hit a tree.")
+  play(terminal, edit screen, "d\td", "Packed in 2 moves, the same as the known route.")
+  play(terminal, edit screen, "\r", "Level 2, the meadow")
+  play(terminal, edit screen, "n".repeat(10), "Level 12, the wilderness")
+  play_long_game(terminal, edit screen)
   terminal.add("q".bytes)
 
   // Read to the end, since it can't end while the terminal's buffer is full.
