@@ -63,6 +63,12 @@ pub fn Game.restart(edit self) {
 // This is none until the bag is packed.
 pub fn Game.score(self) -> Score? {
   claim (result is not none) == @camp.is_packed()
+  claim match result {
+    some(:shorter_by(count)) => count > 0 and @moves.size + count == @level.route.size
+    some(:same) => @moves.size == @level.route.size
+    some(:longer_by(count)) => count > 0 and @moves.size == @level.route.size + count
+    none => true
+  }
 
   if not @camp.is_packed() { return none }
   extra = @moves.size - @level.route.size
