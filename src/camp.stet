@@ -154,14 +154,12 @@ pub fn Camp.after(self, swing: Swing) -> Camp {
     if swing.side.has(swing.hinge, at) { not @stands_on(swing, moved.squares[at]) }
   } by {
     if swing.side.has(swing.hinge, at) {
-      prove before.squares[at] != before.squares[swing.hinge]
       grid.landing_is_swept(
         before.squares[at],
         before.squares[swing.hinge],
         swing.turn,
         moved.squares[at],
       )
-      prove @sweeps(swing, moved.squares[at])
       prove not squares.has(moved.squares[at])
     }
   }
