@@ -69,7 +69,7 @@ pub fn draw_refusal(edit frame: Frame, site: Camp, swing: Swing, blockers: [Squa
 pub fn draw_midway(edit frame: Frame, before: Camp, swing: Swing, share: F64) {
   moving = before.poles[swing.pole].part(swing.hinge, swing.side)
   ground = ground_tiles(before)
-  var tiles = copy ground
+  var tiles = ground_tiles(before)
   add_things(edit tiles, before, swing.grip())
   for square in moving {
     tiles[square] = ground.get(square) else panic("a pole is off the ground")

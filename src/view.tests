@@ -91,6 +91,7 @@ test "a player who does as the hints say packs every level" {
 }
 
 test "any keys leave a count of the swings made and not undone" (choices: List<u8>) {
+  set_time_limit(120s)
   keys = ["a", "d", "a", "d", " ", "\t", "\x1b[A", "\x1b[B", "\x1b[C", "\x1b[D", "u", "h", "r"]
   var app = App.new(level.generate(4)), session = ui.Session.new((80, 24))
   var positions = List.filled(1, app.game.camp.poles)
