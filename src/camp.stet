@@ -22,6 +22,14 @@ pub type Camp {
 }
   // No pole lies on an obstacle, on another pole or on itself.
   claim is_uncrowded(@obstacles, @poles)
+  // No pole leaves the campsite.
+  claim every each in @poles {
+    every square in each.squares { @ground.has(square) }
+  }
+  // The fence has no gaps.
+  claim @ground.can_grow() and every square: Square {
+    if @ground.is_beside(square) { @obstacles.get(square) == :fence }
+  }
 
 spec fn is_uncrowded(obstacles: Map<Square, Obstacle>, poles: [Pole]) -> Bool {
   every i in 0..poles.size, at in 0..poles[i].squares.size {
@@ -161,6 +169,15 @@ pub fn Camp.after(self, swing: Swing) -> Camp {
         moved.squares[at],
       )
       prove not squares.has(moved.squares[at])
+    }
+  }
+
+  // To land outside the campsite, it would have had to sweep the fence.
+  prove every at in 0..moved.squares.size { @ground.has(moved.squares[at]) } by {
+    if swing.side.has(swing.hinge, at) and not @ground.has(moved.squares[at]) {
+      spec fence =
+        @ground.exit(before.squares[at], before.squares[swing.hinge], swing.turn, moved.squares[at])
+      prove squares.has(fence)
     }
   }
 

@@ -68,3 +68,25 @@ test "no swings take a pole over the fence, and each can be swung back" (choices
     site = next
   }
 }
+
+test "wherever a corner lies in a small campsite, no swing takes it over the fence" {
+  ground = Area.new(at(-2, 3), 6, 4)
+  var made = 0, refused = 0
+  for hinge in ground.squares() {
+    for far in ground.squares() {
+      if far.x == hinge.x or far.y == hinge.y { continue }
+      var site = Camp.new(ground, ground)
+      site.add_pole(pole_through([(far.x, hinge.y), (hinge.x, hinge.y), (hinge.x, far.y)]))
+      for swing in site.swings() {
+        if site.blockers(swing).is_empty() {
+          expect site.after(swing).poles[0].squares.all(square => ground.has(square))
+          made += 1
+        } else {
+          refused += 1
+        }
+      }
+    }
+  }
+
+  expect made > 0 and refused > 0
+}

@@ -1,6 +1,7 @@
 // The squares of the ground, and which of them a quarter turn passes over.
 //
 // x grows to the right and y grows downward, as on the screen.
+part proofs/grid
 
 // This is far larger than any campsite, and small enough that the geometry can't overflow.
 pub type Coordinate = Int where -10_000 <= it <= 10_000
@@ -89,9 +90,19 @@ pub fn Area.has(self, square: Square) -> Bool {
 
 // Lists the squares row by row.
 pub fn Area.squares(self) -> List<Square> {
+  claim every square: Square { result.has(square) == @has(square) }
+
   var squares = List<Square>()
-  for y in @first.y..=@last.y {
-    for x in @first.x..=@last.x { squares.push(Square { x, y }) }
+  for y in @first.y..@last.y + 1 {
+    invariant every square: Square { squares.has(square) == (@has(square) and square.y < y) }
+
+    for x in @first.x..@last.x + 1 {
+      invariant every square: Square {
+        squares.has(square) == (@has(square) and (square.y < y or (square.y == y and square.x < x)))
+      }
+
+      squares.push(Square { x, y })
+    }
   }
 
   squares
@@ -102,5 +113,21 @@ pub fn Area.grown(self) -> Area {
   Area { first: @first.shifted(-1, -1), last: @last.shifted(1, 1) }
 }
 
+// Says that there are coordinates to spare on every side.
+pub spec fn Area.can_grow(self) -> Bool {
+  -10_000 < @first.x and -10_000 < @first.y and @last.x < 10_000 and @last.y < 10_000
+}
+
+// Says that a square is just outside this area, by an edge or a corner.
+pub spec fn Area.is_beside(self, square: Square) -> Bool {
+  @first.x - 1 <= square.x <= @last.x + 1
+    and @first.y - 1 <= square.y <= @last.y + 1
+    and not @has(square)
+}
+
 // The ring of squares just outside this area.
-pub fn Area.outline(self) -> List<Square> { @grown().squares().filter(square => not @has(square)) }
+pub fn Area.outline(self) -> List<Square> {
+  claim @can_grow() and every square: Square { result.has(square) == @is_beside(square) }
+
+  @grown().squares().filter(square => not @has(square))
+}
