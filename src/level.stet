@@ -14,17 +14,41 @@ pub type Level {
   pub readonly start: Camp,
   pub readonly route: List<Swing>,
 }
+  // It starts unpacked, and the route packs it.
+  claim not @start.is_packed() and packs(@start, @route)
+
+// The camp after these swings, or none if one of them can't be made.
+pub spec fn replayed(start: Camp, swings: [Swing]) -> Camp? {
+  last = swings.last() else return start
+  site = try replayed(start, swings[..swings.size - 1])
+  if site.has_hinge(last) and site.after(last) returns next { next } else { none }
+}
+
+// Says that every swing has room, and the poles are packed by the last one and no sooner.
+spec fn packs(start: Camp, route: [Swing]) -> Bool {
+  every count in 0..=route.size {
+    replayed(start, route[..count]) is some(site) and site.is_packed() == (count == route.size)
+  }
+}
 
 pub fn Level.new(number: Number, take start: Camp, take route: List<Swing>) -> Level {
   require not route.is_empty(), is_packed_by(start, route)
+  claim result.number == number and identical(result.start, start) and result.route == route
 
   Level { number, start, route }
 }
 
 // Returns whether every swing has room, and the poles are packed by the last one and no sooner.
 fn is_packed_by(start: Camp, route: [Swing]) -> Bool {
+  claim if result { packs(start, route) }
+
   var site = start
-  for swing in route {
+  for step, swing in route {
+    invariant identical(replayed(start, route[..step]), some(site))
+    invariant every count in 0..step {
+      replayed(start, route[..count]) is some(earlier) and not earlier.is_packed()
+    }
+
     if site.is_packed() { return false }
     site = site.after(swing) catch _ { return false }
   }
@@ -69,7 +93,16 @@ pub fn Level.place(self) -> Text { "the {recipe_for(@number).name}" }
 // How many times likelier it is for an unfolding swing to straighten a bend than to make one.
 const straightening_odds = 6
 
+// Says that every pole is at least partly outside the bag.
+spec fn sticks_out(site: Camp) -> Bool {
+  every each in site.poles {
+    any square in each.squares { not site.bag.has(square) }
+  }
+}
+
 pub fn generate(number: Number) -> Level {
+  claim result.number == number and sticks_out(result.start)
+
   recipe = recipe_for(number)
   var rng = random.new(number)
 
@@ -99,6 +132,8 @@ fn packed_camp(recipe: Recipe, edit rng: Rng) -> Camp {
 // Returns the unfolded camp and the route back. It's none if the poles jam, or one stays in the
 // bag.
 fn unfold(packed: Camp, recipe: Recipe, edit rng: Rng) -> (Camp, List<Swing>)? {
+  claim if result is some((start, _)) { sticks_out(start) }
+
   var site = packed, route = List<Swing>()
   while route.size < recipe.moves {
     (swing, next) = try unfold_once(site, packed, route, recipe.roams, edit rng)

@@ -11,6 +11,8 @@ data Temptation { site: Camp, swing: Swing }
 
 // Returns the camp with a cooler and this many trees, or none if there's no room for them.
 pub fn furnish(start: Camp, route: [Swing], tree_count: Size, edit rng: Rng) -> Camp? {
+  claim if result is some(site) { site.poles == start.poles and site.bag == start.bag }
+
   var spare = spare_squares(start, route), tempting = temptations(start, route), site = start
   rng.shuffle(edit tempting)
 
