@@ -11,6 +11,21 @@ pub type Game {
   pub readonly camp: Camp,
   pub readonly moves: List<Move> = [],
 }
+  // The moves that are counted are just those that lead from the level's start to this camp.
+  claim identical(camp_after(@moves, @camp, 0), @level.start)
+  claim every count in 0..@moves.size {
+    leads_to(@moves[count].before, @moves[count].swing, camp_after(@moves, @camp, count + 1))
+  }
+  claim every method { identical(@level, old @level) }
+
+// The camp as it was after the first `count` moves.
+spec fn camp_after(moves: [Move], now: Camp, count: Int) -> Camp {
+  if 0 <= count < moves.size { moves[count].before.value } else { now }
+}
+
+spec fn leads_to(before: Camp, swing: Swing, after: Camp) -> Bool {
+  before.has_hinge(swing) and before.after(swing) returns next and identical(next, after)
+}
 
 // How the move count compares with the known route's.
 pub type Score = shorter_by(Int) | same | longer_by(Int)
@@ -18,7 +33,11 @@ pub type Score = shorter_by(Int) | same | longer_by(Int)
 // How to get on along the known route: make a swing, or undo this many to get back to it.
 pub type Hint = swing(Swing) | undo(Int)
 
-pub fn Game.new(take level: Level) -> Game { Game { camp: level.start, level } }
+pub fn Game.new(take level: Level) -> Game {
+  claim identical(result.level, level) and result.moves.is_empty()
+
+  Game { camp: level.start, level }
+}
 
 pub fn Game.swing(edit self, swing: Swing) {
   require @camp.has_hinge(swing)
@@ -37,6 +56,12 @@ pub fn Game.swing(edit self, swing: Swing) {
 
 // Takes back the last swing and returns it, or returns none if there hasn't been one.
 pub fn Game.undo(edit self) -> Swing? {
+  spec before = old @moves
+  claim match before.last() {
+    some(last) => result == last.swing and identical(@moves, before[..before.size - 1])
+    none => result is none and identical(self, old self)
+  }
+
   last = try @moves.pop()
   @camp = last.before.value
   last.swing
