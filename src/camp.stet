@@ -46,6 +46,11 @@ pub fn Camp.new(ground: Area, bag: Area) -> Camp {
   Camp { ground, bag, obstacles, poles: [] }
 }
 
+// Says that two camps differ in nothing but their poles.
+pub spec fn Camp.is_same_place_as(self, other: Camp) -> Bool {
+  @ground == other.ground and @bag == other.bag and identical(@obstacles, other.obstacles)
+}
+
 pub fn Camp.is_free(self, square: Square) -> Bool {
   @ground.has(square)
     and not @obstacles.has(square)
@@ -184,6 +189,17 @@ pub fn Camp.after(self, swing: Swing) -> Camp {
   var poles = copy @poles
   poles[swing.pole] = moved
   Camp { ..copy self, poles }
+}
+
+// Returns the camp as it is after a swing, or none if that names no hinge or is blocked.
+pub fn Camp.after_if_possible(self, swing: Swing) -> Camp? {
+  claim (result is not none) == (@has_hinge(swing) and @blockers(swing).is_empty())
+  claim if result is some(next) {
+    identical(next, @after(swing)) and next.is_same_place_as(self)
+  }
+
+  if not @has_hinge(swing) { return none }
+  @after(swing) catch _ { none }
 }
 
 // Lists every swing that could be tried, whether or not it's blocked.

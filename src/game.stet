@@ -16,6 +16,9 @@ pub type Game {
   claim every count in 0..@moves.size {
     leads_to(@moves[count].before, @moves[count].swing, camp_after(@moves, @camp, count + 1))
   }
+  // Nothing but the poles ever moves.
+  claim @camp.is_same_place_as(@level.start)
+  claim every move in @moves { move.before.is_same_place_as(@level.start) }
   claim every method { identical(@level, old @level) }
 
 // The camp as it was after the first `count` moves.
@@ -102,10 +105,32 @@ pub fn Game.score(self) -> Score? {
 
 // This is none once the bag is packed.
 pub fn Game.hint(self) -> Hint? {
+  claim (result is none) == @camp.is_packed()
+
+  // A hinted swing is the one that the known route makes from here, and it has room.
+  claim if result is some(:swing(swing)) {
+    any step in 0..@level.route.size { @level.is_at(@camp, step) and @level.route[step] == swing }
+  }
+
+  claim if result is some(:swing(swing)) { @camp.after_if_possible(swing) is not none }
+
+  // Undoing this many moves gets back to the known route, and undoing fewer doesn't.
+  claim if result is some(:undo(count)) {
+    1 <= count <= @moves.size and every undone in 0..=count {
+      @level.is_on_route(camp_after(@moves, @camp, @moves.size - undone)) == (undone == count)
+    }
+  }
+
   if @camp.is_packed() { return none }
   if @level.next_swing(@camp) is some(swing) { return :swing(swing) }
 
-  last_on_route = @moves.find_last_where(move => @level.next_swing(move.before) is not none)
-    else panic("the game didn't start on the route")
-  :undo(@moves.size - last_on_route)
+  for at, move in reverse @moves {
+    invariant every later in at..=@moves.size {
+      not @level.is_on_route(camp_after(@moves, @camp, later))
+    }
+
+    if @level.next_swing(move.before) is not none { return :undo(@moves.size - at) }
+  }
+
+  panic("the game didn't start on the route")
 }

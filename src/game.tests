@@ -52,3 +52,14 @@ test "hints lead back to the known route, and then along it" (choices: List<u8>)
 
   expect game.camp.is_packed() and game.hint() is none
 }
+
+test "a hint undoes no more moves than it takes to get back to the known route" {
+  astray = Swing { ..second_fold, turn: :counterclockwise }
+  further = Swing { ..first_fold, side: :head }
+  expect game_after([first_fold, astray]).hint() == :undo(1)
+  expect game_after([first_fold, astray, further]).hint() == :undo(2)
+
+  // The player has been off the route before, and has come back by swinging.
+  expect game_after([first_fold, astray, astray.reversed()]).hint() == :swing(second_fold)
+  expect game_after([first_fold, astray, astray.reversed(), astray]).hint() == :undo(1)
+}

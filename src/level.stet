@@ -19,9 +19,11 @@ pub type Level {
 
 // The camp after these swings, or none if one of them can't be made.
 pub spec fn replayed(start: Camp, swings: [Swing]) -> Camp? {
+  claim if result is some(site) { site.is_same_place_as(start) }
+
   last = swings.last() else return start
   site = try replayed(start, swings[..swings.size - 1])
-  if site.has_hinge(last) and site.after(last) returns next { next } else { none }
+  site.after_if_possible(last)
 }
 
 // Says that every swing has room, and the poles are packed by the last one and no sooner.
@@ -50,18 +52,48 @@ fn is_packed_by(start: Camp, route: [Swing]) -> Bool {
     }
 
     if site.is_packed() { return false }
-    site = site.after(swing) catch _ { return false }
+    site = site.after_if_possible(swing) else return false
   }
 
   site.is_packed()
 }
 
+// Says that the poles lie as they do after this many of the known route's swings.
+pub spec fn Level.is_at(self, here: Camp, step: Int) -> Bool {
+  0 <= step < @route.size
+    and replayed(@start, @route[..step]) is some(site)
+    and site.poles == here.poles
+}
+
+pub spec fn Level.is_on_route(self, here: Camp) -> Bool {
+  any step in 0..@route.size { @is_at(here, step) }
+}
+
 // Returns the known route's next swing from here, or none if the route doesn't come this way.
 pub fn Level.next_swing(self, here: Camp) -> Swing? {
+  claim (result is not none) == @is_on_route(here)
+  claim if result is some(swing) {
+    any step in 0..@route.size { @is_at(here, step) and @route[step] == swing }
+  }
+
+  claim if result is some(swing) and here.is_same_place_as(@start) {
+    here.after_if_possible(swing) is not none
+  }
+
   var site = @start
-  for swing in @route {
-    if site.poles == here.poles { return swing }
-    site = site.after(swing) catch _ { panic("the route is blocked") }
+  for step, swing in @route {
+    invariant identical(replayed(@start, @route[..step]), some(site))
+    invariant every earlier in 0..step { not @is_at(here, earlier) }
+
+    prove @is_at(here, step) == (site.poles == here.poles)
+    if site.poles == here.poles {
+      prove if here.is_same_place_as(@start) { identical(site, here) }
+      prove replayed(@start, @route[..step + 1]) is not none
+      prove site.after_if_possible(swing) is not none
+      return swing
+    }
+
+    site = site.after_if_possible(swing) else panic("the route is blocked")
   }
 
   none
