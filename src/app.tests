@@ -1,4 +1,4 @@
-import ./helpers { at, first_fold, two_fold_level }
+import ./helpers { at, camp_with, first_fold, pole_through, second_fold, two_fold_level }
 
 test "the arrows pick the next hinge that way, and stop at the last" {
   var app = App.new(two_fold_level())
@@ -46,4 +46,31 @@ test "a packed bag stays packed, until a move is undone" {
   expect app.grip == first_fold.grip() and app.game.moves.is_empty()
   app.undo()
   expect app.news is :nothing_to_undo
+}
+
+test "a refusal has every square that blocked the swing" {
+  var app = App.new(two_fold_level())
+  app.swing(:clockwise)
+  app.swing(:clockwise)
+  expect app.news == :refused(first_fold, [at(2, 4), at(3, 4), at(4, 4)])
+  expect app.game.moves.size == 1
+}
+
+test "a newly picked hinge is held by the side that has less of itself in the bag" {
+  // This is the usual pole, but with its head and not its tail sticking out.
+  start = camp_with([pole_through([(9, 4), (6, 4), (5, 4), (2, 4)])])
+  route = [Swing { ..second_fold, side: :head }, Swing { ..first_fold, side: :head }]
+  var app = App.new(Level.new(1, start, route))
+  expect app.grip.side is :head and App.new(two_fold_level()).grip.side is :tail
+  app.switch_side()
+  app.pick_along(1)
+  expect app.grip == Grip { pole: 0, hinge: 4, side: :head }
+}
+
+test "undo and restart clear a refusal" {
+  var app = App.new(two_fold_level())
+  app.swing(:clockwise)
+  app.swing(:clockwise)
+  if each(true, false) { app.undo() } else { app.restart() }
+  expect app.news is :nothing and app.game.moves.is_empty()
 }
