@@ -1,4 +1,4 @@
-import ./helpers { at, camp_with, pole_through }
+import ./helpers { at, camp_with, drawn_as_pole, marked, pole_squares, pole_through, squares_where }
 import ./level
 
 fn drawn(site: Camp, grip: Grip?) -> Frame {
@@ -29,25 +29,6 @@ test "it draws the fence, the bag, the obstacles and the poles" {
     """
 }
 
-// Returns the squares that are drawn in the red of a blocker.
-fn marked(frame: Frame) -> Set<Square> {
-  var squares = Set<Square>()
-  for row, runs in frame.runs() {
-    var column = 0
-    for run in runs {
-      for _ in run.text.chars {
-        if run.style.reverse and run.style.color == :numbered(196) {
-          squares.add(at(column / 2 - 1, row - 1))
-        }
-
-        column += 1
-      }
-    }
-  }
-
-  squares
-}
-
 test "a refusal marks every blocking square, and no other" {
   var kinds = Set<camp.Obstacle?>()
   for number in 1..=12 {
@@ -63,4 +44,67 @@ test "a refusal marks every blocking square, and no other" {
 
   // Poles and all three kinds of obstacle have had their turn.
   expect kinds.size == 4
+}
+
+test "a refusal tints the rest of the ground that the swing would sweep, and no other" {
+  site = level.generate(each(1, 6, 12)).start
+  for swing in site.swings() {
+    blockers = site.blockers(swing)
+    var frame = Frame.new(size(site))
+    draw_refusal(edit frame, site, swing, blockers)
+    swept = Set.of(site.ground.squares().filter(square => site.sweeps(swing, square)))
+    expect squares_where(frame, shown => shown.right.background == swept_color)
+      == swept.difference(Set.of(blockers))
+  }
+}
+
+// Returns the squares on which a pole that's one square long would win.
+fn winning_squares(site: Camp) -> Set<Square> {
+  Set.of(site.ground.squares().filter(square => {
+    var tiny = Camp.new(site.ground, site.bag)
+    tiny.add_pole(Pole.new([square], []))
+    tiny.is_packed()
+  }))
+}
+
+fn painted_as_bag(frame: Frame) -> Set<Square> {
+  squares_where(frame, shown => shown.left.background == canvas or shown.right.background == canvas)
+}
+
+test "the ground that's painted as the bag is just the ground that wins" {
+  known = level.generate(each(1..=12))
+  (site, swing) = (known.start, known.route[0])
+  winning = winning_squares(site)
+  expect canvas != grass and not winning.is_empty()
+  expect painted_as_bag(drawn(site, none)) == winning
+  expect painted_as_bag(drawn(site, swing.grip())) == winning
+
+  var frame = Frame.new(size(site))
+  draw_midway(edit frame, site, swing, 0.5)
+  expect painted_as_bag(frame) == winning
+}
+
+test "the outline runs right around the ground that wins, which shows it without color" {
+  site = level.generate(each(1..=12)).start
+  winning = winning_squares(site)
+  around = site.ground.squares().filter(square => {
+    not winning.has(square)
+      and winning.any(
+        inside => (inside.x - square.x).abs() <= 1 and (inside.y - square.y).abs() <= 1
+      )
+  })
+
+  frame = drawn(Camp.new(site.ground, site.bag), none)
+  expect squares_where(frame, shown => shown.text != "· " and shown.text != "▒▒") == Set.of(around)
+}
+
+test "every pole and obstacle is drawn on its own squares, whichever part is held" {
+  site = level.generate(each(1, 6, 12)).start
+  for swing in site.swings().filter(swing => swing.turn is :clockwise) {
+    frame = drawn(site, swing.grip())
+    expect drawn_as_pole(frame) == pole_squares(site)
+    expect squares_where(frame, shown => ["▒▒", "/\\", "[=", "=]"].has(shown.text))
+      == Set.of(site.obstacles.keys())
+    expect squares_where(frame, shown => shown.left.reverse) == Set.of([site.pivot(swing.grip())])
+  }
 }

@@ -1,3 +1,4 @@
+import extra/tui { Frame, Style }
 import ./camp { Camp, Swing }
 import ./grid { Area, Square }
 import ./level { Level }
@@ -35,4 +36,54 @@ pub const second_fold = Swing { ..first_fold, hinge: 4 }
 pub fn two_fold_level() -> Level {
   start = camp_with([pole_through([(2, 4), (5, 4), (6, 4), (9, 4)])], [at(7, 2)])
   Level.new(1, start, [first_fold, second_fold])
+}
+
+// What the screen shows for a square, in its two columns.
+pub data Shown { text: Text, left: Style, right: Style }
+
+// Reads the campsite back from a screen. It's found by its fence, whose corner is at (-1, -1).
+pub fn read_board(frame: Frame) -> Map<Square, Shown> {
+  var board = Map<Square, Shown>(), y = -1
+  for runs in frame.runs() {
+    cells = runs.flat_map(run => run.text.char_list().map(glyph => (glyph, run.style)))
+    first = cells.find_where(cell => cell.0 == '▒') else continue
+    last = cells.find_last_where(cell => cell.0 == '▒') else continue
+    for column in first..last by 2 {
+      (left, right) = (cells[column], cells[column + 1])
+      board[at((column - first) / 2 - 1, y)] = Shown {
+        text: "{left.0}{right.0}",
+        left: left.1,
+        right: right.1,
+      }
+    }
+
+    y += 1
+  }
+
+  board
+}
+
+pub fn squares_where(frame: Frame, is_wanted: fn(Shown) -> Bool) -> Set<Square> {
+  var squares = Set<Square>()
+  for square, shown in read_board(frame) {
+    if is_wanted(shown) { squares.add(square) }
+  }
+
+  squares
+}
+
+// Returns the squares that are drawn, even in part, in the red of a blocker.
+pub fn marked(frame: Frame) -> Set<Square> {
+  squares_where(frame, shown => {
+    [shown.left, shown.right].any(style => style.reverse and style.color == :numbered(196))
+  })
+}
+
+// Returns the squares that show a piece of a pole, as opposed to the faint line of a landing place.
+pub fn drawn_as_pole(frame: Frame) -> Set<Square> {
+  squares_where(frame, shown => "●━┃┛┓┗┏┥┝┸┰═║╝╗╚╔╡╞╨╥".char_list().has(shown.text.char_list()[0]))
+}
+
+pub fn pole_squares(site: Camp) -> Set<Square> {
+  Set.of(site.poles.flat_map(each => copy each.squares))
 }
