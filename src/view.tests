@@ -1,4 +1,6 @@
-import ./helpers { two_fold_level }
+import ./helpers {
+  at, drawn_as_pole, first_fold, marked, pole_squares, second_fold, two_fold_level,
+}
 
 fn render(edit session: ui.Session, edit app: App) -> tui.Frame {
   session.render((edit provider) => with ui.View = edit provider { show(edit app) })
@@ -10,6 +12,11 @@ fn frame_after(
   size: (Int, Int) = (80, 24),
 ) -> tui.Frame {
   var app = App.new(level), session = ui.Session.new(size)
+  session.send_keys(keys)
+  render(edit session, edit app)
+}
+
+fn press(edit session: ui.Session, edit app: App, keys: Str) -> tui.Frame {
   session.send_keys(keys)
   render(edit session, edit app)
 }
@@ -29,6 +36,13 @@ test "packing the bag compares the count with the known route" {
   expect not screen_after("d{pick}").contains("Packed")
 }
 
+test "a game that beats the known route is told so" {
+  detour = [first_fold, first_fold.reversed(), first_fold, second_fold]
+  screen = frame_after("d\td", Level.new(1, two_fold_level().start, detour)).text()
+  expect screen.contains("Packed in 2 moves, 2 fewer than the known route!")
+  expect screen.contains("Moves        2") and screen.contains("Known route  4")
+}
+
 test "a refusal says what's in the way" {
   expect screen_after("a").contains("No room: that swing would hit a tree.")
   expect screen_after("dd").contains("No room: that swing would hit its own pole.")
@@ -41,6 +55,71 @@ fn has_marked_tree(frame: tui.Frame) -> Bool {
 test "a refusal shows the swept area and the blocker, until the next key" {
   expect has_marked_tree(frame_after("a")) and not has_marked_tree(frame_after("a "))
   expect screen_after("a").contains("│ : /\\: : ")
+}
+
+// Returns the words for the things on these squares.
+fn things_on(site: Camp, held_pole: Size, squares: [Square]) -> Set<Text> {
+  var things = Set<Text>()
+  for square in squares {
+    if not site.ground.has(square) { things.add("the fence") }
+    if site.obstacles.get(square) == :tree { things.add("a tree") }
+    if site.obstacles.get(square) == :cooler { things.add("the cooler") }
+    for i, each in site.poles {
+      if each.squares.has(square) {
+        things.add(if i == held_pole { "its own pole" } else { "another pole" })
+      }
+    }
+  }
+
+  things
+}
+
+test "each refused key shows all of its blockers, names them, and moves nothing" {
+  set_time_limit(120s)
+  var named = Set<Text>()
+  for number in [1, 4, 8] {
+    var app = App.new(level.generate(number)), session = ui.Session.new((80, 24))
+    site = app.game.level.start
+    for _ in 0..site.poles.sum(each => each.hinges.size) {
+      for (keys, turn) in [
+        ("\ta", Turn.counterclockwise),
+        ("d", :clockwise),
+        (" a", :counterclockwise),
+        ("d", :clockwise),
+      ] {
+        frame = press(edit session, edit app, keys)
+        blockers = site.blockers(app.grip.swing(turn))
+        expect marked(frame) == Set.of(blockers)
+        if blockers.is_empty() {
+          expect frame.text().contains("Moves        1") and not frame.text().contains("No room")
+          session.send_keys("u")
+          continue
+        }
+
+        expect frame.text().contains("Moves        0")
+          and drawn_as_pole(frame) == pole_squares(site)
+
+        // The message may wrap in the middle of a name.
+        message = frame.text().words().list().join(" ")
+        things = things_on(site, app.grip.pole, blockers)
+        for thing in ["the fence", "a tree", "the cooler", "its own pole", "another pole"] {
+          expect message.count(thing) == if things.has(thing) { 1 } else { 0 }
+        }
+
+        named.add_all(things)
+      }
+    }
+  }
+
+  expect named.size == 5
+}
+
+test "a refusal lists several things in one sentence" {
+  var start = two_fold_level().start
+  for square in [at(3, 2), at(4, 2)] { start.add_obstacle(square, :cooler) }
+  start.add_obstacle(at(3, 3), :tree)
+  screen = frame_after(" d", Level.new(1, start, [first_fold, second_fold])).text()
+  expect screen.contains("No room: that swing would hit the cooler and a tree.")
 }
 
 test "Space swings the other side" { expect screen_after(" ").contains("╞═════●━●━━━━━┥") }
