@@ -1,5 +1,5 @@
 import ./helpers {
-  at, drawn_as_pole, first_fold, marked, pole_squares, second_fold, two_fold_level,
+  at, drawn_as_pole, first_fold, marked, pole_squares, second_fold, squares_where, two_fold_level,
 }
 
 fn render(edit session: ui.Session, edit app: App) -> tui.Frame {
@@ -204,4 +204,79 @@ test "a swing is shown passing over the ground, and then at rest" {
 
   screen = render(edit session, edit app).text()
   expect not screen.contains("•") and screen.contains("┝━━━━━┓") and session.next_timeout() is none
+}
+
+test "a swing is shown going the way that it went, over the squares that it swept" {
+  var app = App.new(level.generate(each(1, 4, 9))), session = ui.Session.new((80, 24))
+  route = copy app.game.level.route
+  for swing in route {
+    before = copy app.game.camp
+    session.send_keys(if swing.turn is :clockwise { "hd" } else { "ha" })
+    for _ in 1..swing_steps {
+      passing = squares_where(render(edit session, edit app), shown => shown.text == "• ")
+      expect not passing.is_empty() and passing.all(square => before.sweeps(swing, square))
+      session.advance(step_time)
+    }
+
+    expect drawn_as_pole(render(edit session, edit app)) == pole_squares(app.game.camp)
+  }
+}
+
+test "a pole's tip goes steadily from where it was to where it lands" {
+  var app = App.new(two_fold_level()), session = ui.Session.new((80, 24))
+  session.send_keys("d")
+
+  // The tip is four squares from the hinge at (5, 4), and turns by 15 degrees at each step.
+  for tip in [at(9, 5), at(8, 6), at(8, 7), at(7, 7), at(6, 8)] {
+    frame = render(edit session, edit app)
+    expect squares_where(frame, shown => shown.text == "• ").has(tip)
+    expect drawn_as_pole(frame) == Set.of([at(2, 4), at(3, 4), at(4, 4), at(5, 4)])
+    session.advance(step_time)
+  }
+}
+
+test "u and Backspace each undo one swing" {
+  key = each("u", "\x7f")
+  expect screen_after("dad{key}").contains("Moves        2")
+  expect frame_after("d{key}").runs() == frame_after("").runs()
+  expect screen_after(key).contains("There's nothing to undo.")
+}
+
+test "r takes back every swing, even from a packed bag" {
+  expect frame_after("d\tdr").runs() == frame_after("").runs()
+}
+
+// Returns the squares that are highlighted as the held hinge, after these keys.
+fn held_after(keys: Str, level: Level = two_fold_level()) -> List<Square> {
+  squares_where(frame_after(keys, level), shown => shown.left.reverse).keys()
+}
+
+test "each arrow moves the highlight its own way" {
+  (up, down, right, left) = ("\x1b[A", "\x1b[B", "\x1b[C", "\x1b[D")
+  expect held_after("{up}{down}{left}") == [at(5, 4)]
+  expect held_after(right) == [at(6, 4)] and held_after("{right}{left}") == [at(5, 4)]
+  expect held_after("d{down}") == [at(5, 5)] and held_after("d{down}{up}") == [at(5, 4)]
+}
+
+test "Tab goes to the next hinge, and Shift-Tab to the one before" {
+  known = level.generate(4)
+  hinges = known.start.poles.flat_map(each => each.hinges.map(hinge => each.squares[hinge]))
+  expect hinges.size > 2 and held_after("\t", known) == [hinges[1]]
+  expect held_after("\x1b[Z", known) == [hinges[hinges.size - 1]]
+}
+
+test "a hint names the turn that its key makes" {
+  expect screen_after("h").contains("swings this part clockwise.")
+  expect screen_after("h").contains("Press d.")
+}
+
+test "a hint counts only the moves since the player left the known route" {
+  expect screen_after("d\ta\t dh").contains("Undo 2 moves to get back to it.")
+}
+
+test "the window that it asks for is just large enough" {
+  screen = frame_after("d", size: (52, 17)).text()
+  expect screen.contains("Moves        1") and screen.contains("is a hinge.")
+  expect screen.contains("quit") and not screen.contains("…")
+  expect frame_after("", size: each((51, 17), (52, 16))).text().contains("needs a window")
 }
