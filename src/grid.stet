@@ -65,6 +65,49 @@ pub proof fn landing_is_swept(from: Square, pivot: Square, turn: Turn, to: Squar
   claim from.passes_over(pivot, turn, to)
 }
 
+// An angle from nothing to a quarter turn, as the sides of a right triangle. They're whole numbers,
+// which is enough to get as close as you like to any such angle.
+pub spec data Angle { adjacent: Int, opposite: Int, hypotenuse: Int }
+
+pub spec fn Angle.is_valid(self) -> Bool {
+  @adjacent >= 0
+    and @opposite >= 0
+    and @hypotenuse > 0
+    and @adjacent * @adjacent + @opposite * @opposite == @hypotenuse * @hypotenuse
+}
+
+// Says that the middle of `from` is on `other`, or on its edge, once it has turned by this angle.
+pub spec fn is_over(from: Square, pivot: Square, turn: Turn, angle: Angle, other: Square) -> Bool {
+  (right, down) = (from.x - pivot.x, from.y - pivot.y)
+  sine = if turn is :clockwise { angle.opposite } else { -angle.opposite }
+  rounds_to(right * angle.adjacent - down * sine, angle.hypotenuse, other.x - pivot.x)
+    and rounds_to(right * sine + down * angle.adjacent, angle.hypotenuse, other.y - pivot.y)
+}
+
+// Says that a fraction is within a half of a whole number.
+spec fn rounds_to(numerator: Int, denominator: Int, whole: Int) -> Bool {
+  (2 * whole - 1) * denominator <= 2 * numerator <= (2 * whole + 1) * denominator
+}
+
+// No square is missed: wherever a square's middle gets to during a turn, it's said to pass over.
+pub proof fn no_square_is_missed(
+  from: Square,
+  pivot: Square,
+  turn: Turn,
+  angle: Angle,
+  other: Square,
+) {
+  require from != pivot, angle.is_valid(), is_over(from, pivot, turn, angle, other)
+  claim from.passes_over(pivot, turn, other)
+
+  passes_over_is_the_arc(from, pivot, turn, other)
+  if turn is :clockwise {
+    is_on_arc_at(from.x - pivot.x, from.y - pivot.y, angle, other.x - pivot.x, other.y - pivot.y)
+  } else {
+    is_on_arc_at(from.x - pivot.x, pivot.y - from.y, angle, other.x - pivot.x, pivot.y - other.y)
+  }
+}
+
 // The way back passes over the same squares, which is why an unfolded pole can be folded again.
 pub proof fn way_back_is_the_same(
   from: Square,

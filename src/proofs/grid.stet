@@ -97,3 +97,89 @@ pub spec fn Area.exit(self, from: Square, pivot: Square, turn: Turn, to: Square)
   proof passes_over_is_the_arc(from, pivot, turn, square)
   square
 }
+
+// Says that (a, b) is over (x, y) once it has turned clockwise by this angle.
+spec fn reaches(a: Int, b: Int, angle: Angle, x: Int, y: Int) -> Bool {
+  rounds_to(a * angle.adjacent - b * angle.opposite, angle.hypotenuse, x)
+    and rounds_to(a * angle.opposite + b * angle.adjacent, angle.hypotenuse, y)
+}
+
+proof fn square_is_monotonic(low: Int, high: Int) {
+  require 0 <= low <= high
+  claim low * low <= high * high
+}
+
+proof fn is_between_edges(p: Int, h: Int, n: Int) {
+  require h > 0, rounds_to(p, h, n)
+  claim near(n) * h * h <= 4 * p * p <= far(n) * h * h
+
+  if n > 0 {
+    square_is_monotonic((2 * n - 1) * h, 2 * p)
+    square_is_monotonic(2 * p, (2 * n + 1) * h)
+  } else if n < 0 {
+    square_is_monotonic((-2 * n - 1) * h, -2 * p)
+    square_is_monotonic(-2 * p, (1 - 2 * n) * h)
+  } else if p >= 0 {
+    square_is_monotonic(2 * p, h)
+  } else {
+    square_is_monotonic(-2 * p, h)
+  }
+}
+
+// A turn keeps a point's distance from the pivot.
+proof fn is_on_circle_at(a: Int, b: Int, angle: Angle, x: Int, y: Int) {
+  require a != 0 or b != 0, angle.is_valid(), reaches(a, b, angle, x, y)
+  claim is_on_circle(a, b, x, y)
+
+  (c, s, h) = (angle.adjacent, angle.opposite, angle.hypotenuse)
+  (p, q) = (a * c - b * s, a * s + b * c)
+  is_between_edges(p, h, x)
+  is_between_edges(q, h, y)
+  prove 4 * p * p + 4 * q * q == radius_of(a, b) * h * h
+  prove near(x) + near(y) <= radius_of(a, b) <= far(x) + far(y)
+}
+
+// Of two points on a quarter circle, the one that's nearer to one axis is farther from the other.
+proof fn is_farther_out(p: Int, q: Int, a: Int, b: Int) {
+  require 0 <= p <= a, 0 <= q, p * p + q * q == a * a + b * b
+  claim q >= b
+
+  square_is_monotonic(p, a)
+  if q < b { square_is_monotonic(q + 1, b) }
+}
+
+// The arc from (a, b) to (-b, a) stays between those columns, and bulges away from the pivot.
+proof fn is_within_quarter_at(a: Int, b: Int, angle: Angle, x: Int, y: Int) {
+  require a >= 0, b >= 0, angle.is_valid(), reaches(a, b, angle, x, y)
+  claim a * x + b * y >= 0 and a * y - b * x >= 0
+
+  (c, s, h) = (angle.adjacent, angle.opposite, angle.hypotenuse)
+  (p, q) = (a * c - b * s, a * s + b * c)
+  prove c <= h and s <= h
+  prove -b * h <= p <= a * h and q >= 0
+  prove -b <= x <= a and y >= 0
+  prove p * p + q * q == a * a * h * h + b * b * h * h
+  if x > 0 {
+    is_farther_out(p, q, a * h, b * h)
+    prove y >= b
+  } else if x < 0 {
+    is_farther_out(-p, q, b * h, a * h)
+    prove y >= a
+  }
+}
+
+proof fn is_on_arc_at(a: Int, b: Int, angle: Angle, x: Int, y: Int) {
+  require a != 0 or b != 0, angle.is_valid(), reaches(a, b, angle, x, y)
+  claim is_on_arc(a, b, x, y)
+
+  is_on_circle_at(a, b, angle, x, y)
+  if a >= 0 and b >= 0 {
+    is_within_quarter_at(a, b, angle, x, y)
+  } else if b >= 0 {
+    is_within_quarter_at(b, -a, angle, y, -x)
+  } else if a <= 0 {
+    is_within_quarter_at(-a, -b, angle, -x, -y)
+  } else {
+    is_within_quarter_at(-b, a, angle, -y, x)
+  }
+}
