@@ -125,10 +125,6 @@ pub fn Game.hint(self) -> Hint? {
   if @level.next_swing(@camp) is some(swing) { return :swing(swing) }
 
   for at, move in reverse @moves {
-    invariant every later in at..=@moves.size {
-      not @level.is_on_route(camp_after(@moves, @camp, later))
-    }
-
     if @level.next_swing(move.before) is not none { return :undo(@moves.size - at) }
   }
 

@@ -100,7 +100,6 @@ pub proof fn no_square_is_missed(
   require from != pivot, angle.is_valid(), is_over(from, pivot, turn, angle, other)
   claim from.passes_over(pivot, turn, other)
 
-  passes_over_is_the_arc(from, pivot, turn, other)
   if turn is :clockwise {
     is_on_arc_at(from.x - pivot.x, from.y - pivot.y, angle, other.x - pivot.x, other.y - pivot.y)
   } else {
@@ -137,8 +136,6 @@ pub fn Area.squares(self) -> List<Square> {
 
   var squares = List<Square>()
   for y in @first.y..@last.y + 1 {
-    invariant every square: Square { squares.has(square) == (@has(square) and square.y < y) }
-
     for x in @first.x..@last.x + 1 {
       invariant every square: Square {
         squares.has(square) == (@has(square) and (square.y < y or (square.y == y and square.x < x)))

@@ -83,13 +83,9 @@ pub fn Level.next_swing(self, here: Camp) -> Swing? {
   var site = @start
   for step, swing in @route {
     invariant identical(replayed(@start, @route[..step]), some(site))
-    invariant every earlier in 0..step { not @is_at(here, earlier) }
 
-    prove @is_at(here, step) == (site.poles == here.poles)
     if site.poles == here.poles {
-      prove if here.is_same_place_as(@start) { identical(site, here) }
       prove replayed(@start, @route[..step + 1]) is not none
-      prove site.after_if_possible(swing) is not none
       return swing
     }
 

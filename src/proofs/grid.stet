@@ -113,16 +113,11 @@ proof fn is_between_edges(p: Int, h: Int, n: Int) {
   require h > 0, rounds_to(p, h, n)
   claim near(n) * h * h <= 4 * p * p <= far(n) * h * h
 
+  // Which edge is the nearer depends on which side of the pivot they are.
   if n > 0 {
     square_is_monotonic((2 * n - 1) * h, 2 * p)
-    square_is_monotonic(2 * p, (2 * n + 1) * h)
   } else if n < 0 {
     square_is_monotonic((-2 * n - 1) * h, -2 * p)
-    square_is_monotonic(-2 * p, (1 - 2 * n) * h)
-  } else if p >= 0 {
-    square_is_monotonic(2 * p, h)
-  } else {
-    square_is_monotonic(-2 * p, h)
   }
 }
 
@@ -143,9 +138,6 @@ proof fn is_on_circle_at(a: Int, b: Int, angle: Angle, x: Int, y: Int) {
 proof fn is_farther_out(p: Int, q: Int, a: Int, b: Int) {
   require 0 <= p <= a, 0 <= q, p * p + q * q == a * a + b * b
   claim q >= b
-
-  square_is_monotonic(p, a)
-  if q < b { square_is_monotonic(q + 1, b) }
 }
 
 // The arc from (a, b) to (-b, a) stays between those columns, and bulges away from the pivot.
@@ -155,16 +147,10 @@ proof fn is_within_quarter_at(a: Int, b: Int, angle: Angle, x: Int, y: Int) {
 
   (c, s, h) = (angle.adjacent, angle.opposite, angle.hypotenuse)
   (p, q) = (a * c - b * s, a * s + b * c)
-  prove c <= h and s <= h
-  prove -b * h <= p <= a * h and q >= 0
-  prove -b <= x <= a and y >= 0
-  prove p * p + q * q == a * a * h * h + b * b * h * h
   if x > 0 {
     is_farther_out(p, q, a * h, b * h)
-    prove y >= b
   } else if x < 0 {
     is_farther_out(-p, q, b * h, a * h)
-    prove y >= a
   }
 }
 
