@@ -15,6 +15,33 @@ test "the arrows pick the next hinge that way, and stop at the last" {
   expect app.grip.hinge == 3
 }
 
+// Returns how far a square is ahead of another in this direction, and how far off to the side.
+fn seen_from(from: Square, to: Square, direction: Direction) -> (Int, Int) {
+  (right, down) = (to.x - from.x, to.y - from.y)
+  match direction {
+    :left => (-right, down.abs())
+    :right => (right, down.abs())
+    :up => (-down, right.abs())
+    :down => (down, right.abs())
+  }
+}
+
+test "an arrow picks a hinge that way, and no other is both as near and as much in line" {
+  var app = App.new(level.generate(12))
+  (site, direction) = (app.game.level.start, each(Direction.all))
+  hinges = site.poles.flat_map(each => each.hinges.map(hinge => each.squares[hinge]))
+  for _ in hinges {
+    app.pick_along(1)
+    var moved = copy app
+    moved.pick_toward(direction)
+    from = site.pivot(app.grip)
+    picked = seen_from(from, site.pivot(moved.grip), direction)
+    ahead = hinges.map(to => seen_from(from, to, direction)).filter(other => other.0 > 0)
+    expect if ahead.is_empty() { moved.grip == app.grip } else { ahead.has(picked) }
+    expect ahead.all(other => other == picked or other.0 > picked.0 or other.1 > picked.1)
+  }
+}
+
 test "stepping along reaches every hinge of every pole, either way round" {
   var app = App.new(level.generate(12)), seen = Set<Square>()
   (steps, count) = (each(1, -1), app.game.camp.poles.sum(pole => pole.hinges.size))

@@ -108,3 +108,10 @@ test "every pole and obstacle is drawn on its own squares, whichever part is hel
     expect squares_where(frame, shown => shown.left.reverse) == Set.of([site.pivot(swing.grip())])
   }
 }
+
+test "the corners and dots are just the hinges" {
+  site = level.generate(each(1..=12)).start
+  hinges = site.poles.flat_map(each => each.hinges.map(hinge => each.squares[hinge]))
+  expect squares_where(drawn(site, none), shown => "●┛┓┗┏".contains("{shown.text.char_list()[0]}"))
+    == Set.of(hinges)
+}

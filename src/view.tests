@@ -106,6 +106,7 @@ test "each refused key shows all of its blockers, names them, and moves nothing"
           expect message.count(thing) == if things.has(thing) { 1 } else { 0 }
         }
 
+        expect message.count(" and ") == min(things.size - 1, 1)
         named.add_all(things)
       }
     }
@@ -279,4 +280,22 @@ test "the window that it asks for is just large enough" {
   expect screen.contains("Moves        1") and screen.contains("is a hinge.")
   expect screen.contains("quit") and not screen.contains("…")
   expect frame_after("", size: each((51, 17), (52, 16))).text().contains("needs a window")
+}
+
+test "a packed bag is drawn with nothing held, and no landing places" {
+  var app = App.new(two_fold_level()), session = ui.Session.new((80, 24))
+  session.send_keys("d\td")
+  for _ in 1..swing_steps {
+    _ = render(edit session, edit app)
+    session.advance(step_time)
+  }
+
+  frame = render(edit session, edit app)
+  expect drawn_as_pole(frame) == Set.of(app.game.camp.bag.squares())
+  expect squares_where(frame, shown => shown.left.reverse or shown.text == "a ").is_empty()
+}
+
+test "the list of keys says which way a and d turn" {
+  expect screen_after("").contains("a     counterclockwise")
+  expect screen_after("").contains("d     clockwise")
 }
