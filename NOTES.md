@@ -16,10 +16,10 @@
 ## Other rules
 - The bag lies flat and blocks nothing. Its outline is drawn on the squares around it, so a pole on the outline isn't inside.
 - The poles fill the bag exactly, and any way of packing them wins. The known route may not be the shortest.
-- A level's number always gives the same level. Every pole starts at least partly outside the bag.
+- A level's number always gives the same level, in every version. Every pole starts at least partly outside the bag.
 - In levels 1 to 8 and 10, part of each pole starts where the known route leaves it. In the others, a pole may have to be walked to its place.
 - Once the bag is packed, swings are ignored until a move is undone.
-- Hints and undo cost nothing. Off the known route, a hint says how many moves to undo to get back to it.
+- Hints and undo cost nothing. Off the known route, a hint gives the fewest moves to undo to get back to it.
 - A newly picked hinge is held by the side that has less of itself in the bag.
 - Every level is open from the start. One that you leave keeps its moves until you quit, and nothing is saved.
 - If the window is too small for a level, the screen says what size it needs, and takes no moves.

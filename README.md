@@ -28,20 +28,33 @@ To pack level 1, press d, Tab and d.
 ## What's proved
 
 - A pole stays in one piece and bends only at its hinges. A swing turns just the chosen side of the chosen pole, and every segment keeps its length.
-- No pole ever lies on an obstacle, on another pole or on itself.
-- A swing is refused exactly when something stands on a square that it sweeps, and the refusal lists exactly those squares. Which squares an arc sweeps is tested against trigonometry. Of that, it's only proved that they include where it lands, and are the same on the way back.
-- A swing counts as one move, a refused one changes nothing, and undoing one puts the game back as it was.
+- No pole ever lies on an obstacle, on another pole or on itself, and none leaves the campsite.
+- A swing is refused exactly when something stands on a square that it sweeps. The refusal has just those squares, and is always for the part that's held, as the poles lie now.
+- The swept squares include every one that the middle of a moving square goes over. That's proved for the angles of right triangles with whole-number sides, which come as close as you like to any angle.
+- A swing counts as one move, a refused one changes nothing, and undoing one puts the game back as it was. The counted moves always lead from the level's start to where the poles lie now.
+- Picking a hinge or a side, or asking for a hint, moves nothing. Swings are ignored while the bag is packed, and a level that you leave keeps its moves.
 - There's a score exactly when every pole is wholly inside the bag, and it gives the true difference from the known route's length.
+- On the known route, a hint is its next swing, which has room. Off it, a hint is the fewest moves to undo to get back.
 
-## What's checked or tested
+The proofs end at the game's state and the actions on it, so they don't cover the keys or the screen. They're about actions that finish, and don't rule out a panic.
 
-Each level's known route is replayed as the level is made, to check that it packs the bag with its last swing and no sooner. That a level is always found is only tested. So are the fence keeping the poles in, the hints, the keys and all that's drawn, including the red squares.
+## What's checked as it runs
+
+Every level starts with each pole at least partly outside the bag, and its known route packs it with the last swing and no sooner. Both are checked each time that a level is made, and it's proved that no level gets past those checks. If a pole stays in the bag, the generator tries again, and if the route fails, it panics.
+
+## What's only tested
+
+- **The sweep.** That an arc takes in no square that it doesn't touch is tested against trigonometry. So is that the pole between the middles of two squares sweeps nothing more.
+- **The levels.** That one is always found, that its poles fill the bag, and that in the early levels they start partly in place. Levels 1 to 14 and three later ones are pinned by checksums, so that a number keeps its level from one version to the next.
+- **The screen.** The tests read it back, and compare it with the game: the red squares and the words for them, the swept area, the bag and its outline, the poles and hinges, a swing as it passes, the count, the score and the hints.
+- **The keys,** including which hinge and side they pick, and a window that's too small.
 
 ## The code
 
 | In src/ | What it has |
 |-|-|
 | grid, pole, camp | The geometry of a quarter turn, the poles, and the rules for a swing |
+| proofs/grid | Why an arc has no gaps, and so can't slip past the fence |
 | packing, level, scenery | Packing a bag, unfolding it, and placing the obstacles |
 | game, app | Moves, undo, score and hints, and the hinge that the player holds |
 | board, view, main | Drawing the campsite, the screen and its keys, and the terminal |
