@@ -1,4 +1,5 @@
-import extra/tui { Frame, Style }
+import colors { ColorSupport }
+import extra/tui { Color, Frame, Style }
 import ./camp { Camp, Swing }
 import ./grid { Area, Square }
 import ./level { Level }
@@ -86,4 +87,28 @@ pub fn drawn_as_pole(frame: Frame) -> Set<Square> {
 
 pub fn pole_squares(site: Camp) -> Set<Square> {
   Set.of(site.poles.flat_map(each => copy each.squares))
+}
+
+// Returns a frame as it comes out on a terminal that has only these colors.
+pub fn on_terminal(frame: Frame, palette: ColorSupport) -> Frame {
+  var terminal = tui.Pane.new(frame.columns, frame.rows, 0)
+  _ = terminal.push(frame.runs().map(runs => tui.format_runs(runs, palette)).join("\r\n"))
+  terminal.frame(0)
+}
+
+// Returns the squares that have either red of a 16-color terminal in them.
+pub fn red_squares(frame: Frame) -> Set<Square> {
+  reds: List<Color> = [:red, :numbered(1), :numbered(9)]
+  squares_where(on_terminal(frame, :ansi16), shown => {
+    [shown.left, shown.right].any(style => reds.has(style.color) or reds.has(style.background))
+  })
+}
+
+// Returns the squares whose text is the same color as what's behind it.
+pub fn invisible_squares(frame: Frame, palette: ColorSupport) -> Set<Square> {
+  squares_where(on_terminal(frame, palette), shown => {
+    [shown.left, shown.right].any(
+      style => style.color is not :usual and style.color == style.background
+    )
+  })
 }

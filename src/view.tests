@@ -1,5 +1,6 @@
 import ./helpers {
-  at, drawn_as_pole, first_fold, marked, pole_squares, second_fold, squares_where, two_fold_level,
+  at, drawn_as_pole, first_fold, invisible_squares, marked, pole_squares, red_squares, second_fold,
+  squares_where, two_fold_level,
 }
 
 fn render(edit session: ui.Session, edit app: App) -> tui.Frame {
@@ -298,4 +299,16 @@ test "a packed bag is drawn with nothing held, and no landing places" {
 test "the list of keys says which way a and d turn" {
   expect screen_after("").contains("a     counterclockwise")
   expect screen_after("").contains("d     clockwise")
+}
+
+test "with 16 colors, the tree that blocks a swing is all that's red" {
+  expect red_squares(frame_after("a")).keys() == [at(7, 2)]
+}
+
+test "with 16 colors, the landing lines still show where they cross the bag" {
+  known = level.generate(4)
+  frame = frame_after("", known)
+  lines = squares_where(frame, shown => shown.text == "──" or shown.text == "│ ")
+  expect lines.any(square => known.start.bag.has(square))
+  expect lines.intersection(invisible_squares(frame, :ansi16)).size == 0
 }
