@@ -1,4 +1,8 @@
-import ./helpers { at, camp_with, drawn_as_pole, marked, pole_squares, pole_through, squares_where }
+import colors { ColorSupport }
+import ./helpers {
+  at, camp_with, drawn_as_pole, invisible_squares, marked, on_terminal, pole_squares, pole_through,
+  read_board, red_squares, squares_where,
+}
 import ./level
 
 fn drawn(site: Camp, grip: Grip?) -> Frame {
@@ -114,4 +118,60 @@ test "the corners and dots are just the hinges" {
   hinges = site.poles.flat_map(each => each.hinges.map(hinge => each.squares[hinge]))
   expect squares_where(drawn(site, none), shown => "●┛┓┗┏".contains("{shown.text.char_list()[0]}"))
     == Set.of(hinges)
+}
+
+// A terminal gets the nearest colors that it has, so two that differ here may not differ there.
+const palettes: List<ColorSupport> = [:ansi16, :ansi256]
+
+// Lists each way of drawing each swing, with the squares that it should show as blockers.
+fn pictures(site: Camp) -> List<(Frame, List<Square>)> {
+  var found = List<(Frame, List<Square>)>()
+  for swing in site.swings() {
+    blockers = site.blockers(swing)
+    var frame = Frame.new(size(site))
+    if blockers.is_empty() {
+      draw_midway(edit frame, site, swing, 0.5)
+    } else {
+      draw_refusal(edit frame, site, swing, blockers)
+    }
+
+    found.push((frame, blockers))
+    if swing.turn is :clockwise { found.push((drawn(site, swing.grip()), [])) }
+  }
+
+  found
+}
+
+test "on any terminal, nothing is drawn in the color of what's behind it" {
+  palette = each(palettes)
+  for (frame, _) in pictures(level.generate(each(1, 4, 12)).start) {
+    expect invisible_squares(frame, palette).keys() == []
+  }
+}
+
+test "even with 16 colors, a square is red just when it blocks a swing" {
+  for (frame, blockers) in pictures(level.generate(each(1, 4, 12)).start) {
+    expect red_squares(frame) == Set.of(blockers)
+  }
+}
+
+test "on any terminal, the grass, the bag, the swept area and each pole have their own colors" {
+  (site, palette) = (level.generate(12).start, each(palettes))
+  swing = site.swings().first_where(swing => not site.blockers(swing).is_empty())
+    else panic("nothing is blocked")
+  var frame = Frame.new(size(site))
+  draw_refusal(edit frame, site, swing, site.blockers(swing))
+
+  var grounds = List<Color>()
+  for square, shown in read_board(on_terminal(frame, palette)) {
+    if site.is_free(square) { grounds.push_unique(shown.left.background) }
+  }
+
+  var poles = List<Color>()
+  for square, shown in read_board(on_terminal(drawn(site, swing.grip()), palette)) {
+    if pole_squares(site).has(square) { poles.push_unique(shown.left.color) }
+  }
+
+  // The part that's held has a color of its own too.
+  expect grounds.size == 3 and poles.size == site.poles.size + 1
 }
