@@ -14,9 +14,12 @@ type Tiles = Map<Square, Tile>
 type Weight = heavy | double | thin
 
 const bare_ground = "· "
+
+// Some terminals have just 16 colors, and get the nearest of those. So choose colors that still
+// differ there, and keep all that comes out red for the squares that block a swing.
 const grass: Color = :numbered(234)
 const canvas: Color = :numbered(58)
-const swept_color: Color = :numbered(52)
+const swept_color: Color = :numbered(17)
 const pole_colors: List<Color> = [:numbered(81), :numbered(213), :numbered(252), :numbered(141)]
 const gripped_color: Color = :numbered(226)
 
@@ -36,7 +39,7 @@ pub fn draw(edit frame: Frame, site: Camp, grip: Grip?) {
   var tiles = ground_tiles(site)
   if grip is some(held) {
     for turn in Turn.all {
-      add_ghost(edit tiles, site, held.swing(turn), :numbered(101))
+      add_ghost(edit tiles, site, held.swing(turn), :numbered(244))
       label_tip(edit tiles, site, held.swing(turn))
     }
   }
@@ -57,7 +60,7 @@ pub fn draw_refusal(edit frame: Frame, site: Camp, swing: Swing, blockers: [Squa
     } else if site.sweeps(swing, square) {
       tile.style.background = swept_color
       if tile.text == bare_ground {
-        tile = Tile { text: ": ", style: Style { ..tile.style, color: :numbered(174) } }
+        tile = Tile { text: ": ", style: Style { ..tile.style, color: :numbered(110) } }
       }
     }
   }
@@ -123,7 +126,7 @@ fn highlight_hinge(edit frame: Frame, site: Camp, tiles: Tiles, grip: Grip) {
 fn ground_tiles(site: Camp) -> Tiles {
   var tiles = Tiles()
   for square in site.ground.squares() {
-    shade: u8 = if site.bag.has(square) { 143 } else { 239 }
+    shade: u8 = if site.bag.has(square) { 145 } else { 239 }
     tiles[square] = Tile { text: bare_ground, style: Style { color: :numbered(shade) } }
   }
 
@@ -178,7 +181,7 @@ fn add_things(edit tiles: Tiles, site: Camp, grip: Grip?) {
 fn add_obstacles(edit tiles: Tiles, site: Camp) {
   for square, obstacle in site.obstacles {
     tiles[square] = match obstacle {
-      :fence => Tile { text: "▒▒", style: Style { color: :numbered(95) } }
+      :fence => Tile { text: "▒▒", style: Style { color: :numbered(94) } }
       :tree => Tile {
         text: "/\\",
         style: Style { color: :numbered(120), background: :numbered(22), bold: true },
