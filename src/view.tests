@@ -312,3 +312,9 @@ test "with 16 colors, the landing lines still show where they cross the bag" {
   expect lines.any(square => known.start.bag.has(square))
   expect lines.intersection(invisible_squares(frame, :ansi16)).size == 0
 }
+
+test "Backspace undoes a swing where it's sent as Ctrl-H" {
+  expect screen_after("d\x08").contains("Moves        0")
+}
+
+test "Shift-Tab steps back on the Linux console" { expect held_after("\t\x1b\t") == [at(5, 4)] }
