@@ -1,6 +1,6 @@
 import ./helpers {
-  at, drawn_as_pole, first_fold, invisible_squares, marked, pole_squares, red_squares, second_fold,
-  squares_where, two_fold_level,
+  at, camp_with, drawn_as_pole, first_fold, invisible_squares, marked, pole_squares, pole_through,
+  red_squares, second_fold, squares_where, two_fold_level,
 }
 
 fn render(edit session: ui.Session, edit app: App) -> tui.Frame {
@@ -318,3 +318,23 @@ test "Backspace undoes a swing where it's sent as Ctrl-H" {
 }
 
 test "Shift-Tab steps back on the Linux console" { expect held_after("\t\x1b\t") == [at(5, 4)] }
+
+// These are from terminfo, for xterm, screen, tmux, rxvt, linux, vt100 and vt220.
+test "each named key does the same, whichever way a terminal sends it" {
+  (before, usual, other) = each(
+    ("d\t", "\x1b[A", "\x1bOA"),
+    ("d", "\x1b[B", "\x1bOB"),
+    ("", "\x1b[C", "\x1bOC"),
+    ("\t", "\x1b[D", "\x1bOD"),
+    ("d\td", "\r", "\x1bOM"),
+    ("d", "\x7f", "\x08"),
+    ("", "\x1b[Z", "\x1b\t"),
+  )
+
+  // It takes a third hinge to tell a step back from a step forward.
+  start = camp_with([pole_through([(2, 4), (5, 4), (6, 4), (8, 4), (9, 4)])])
+  known = Level.new(1, start, [first_fold, second_fold])
+  expected = frame_after("{before}{usual}", known).runs()
+  expect expected != frame_after(before, known).runs()
+  expect frame_after("{before}{other}", known).runs() == expected
+}
