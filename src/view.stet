@@ -68,16 +68,26 @@ fn handle_keys(edit app: App) {
   if ui.is_pressed(:up) { app.pick_toward(:up) }
   if ui.is_pressed(:down) { app.pick_toward(:down) }
   if ui.is_pressed(:tab) { app.pick_along(1) }
-  if ui.is_pressed(:tab, mods: :shift) { app.pick_along(-1) }
+  if is_shift_tab_pressed() { app.pick_along(-1) }
   if ui.is_pressed(:char(' ')) { app.switch_side() }
   for turn in Turn.all {
     if ui.is_pressed(:char(board.key_for(turn))) { app.swing(turn) }
   }
 
-  if ui.is_pressed(:char('u')) or ui.is_pressed(:backspace) { app.undo() }
+  if ui.is_pressed(:char('u')) or is_backspace_pressed() { app.undo() }
   if ui.is_pressed(:char('r')) { app.restart() }
   if ui.is_pressed(:char('h')) { app.ask_for_hint() }
   if app.game.camp.is_packed() and ui.is_pressed(:enter) { app.change_level(1) }
+}
+
+// The Linux console sends this as Alt-Tab.
+fn is_shift_tab_pressed() -> Bool {
+  ui.is_pressed(:tab, mods: :shift) or ui.is_pressed(:tab, mods: :alt)
+}
+
+// Some terminals send this as Ctrl-H.
+fn is_backspace_pressed() -> Bool {
+  ui.is_pressed(:backspace) or ui.is_pressed(:char('h'), mods: :ctrl)
 }
 
 fn draw_board(edit frame: tui.Frame, app: App) {
