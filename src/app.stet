@@ -39,6 +39,10 @@ pub type App {
   // There's a move to show while one is being shown.
   claim if @news is :swinging(_) { not @game.moves.is_empty() }
   claim every number, left in @set_aside { left.level.number == number }
+  // Nothing that the player does on one level touches another.
+  claim every method except [change_level] {
+    identical(@set_aside, old @set_aside) and identical(@game.level, old @game.level)
+  }
 
 pub fn App.new(take level: Level) -> App {
   App { grip: grips(level.start)[0], game: Game.new(level) }

@@ -147,6 +147,7 @@ test "a level is as the player left it when they come back" {
   expect screen_after("dn").contains("Moves        0")
   expect screen_after("dnnpp").contains("Moves        1")
   expect screen_after("dnpunp").contains("Moves        0")
+  expect screen_after("dn{each("a", "d", "u", "r", "h", " ", "\t")}p").contains("Moves        1")
 }
 
 test "there's nothing after the largest level number" {
