@@ -3,6 +3,7 @@
 ## Open questions
 - **How thick is a pole?** The spec doesn't say. Here it's a thin line through the middle of its squares, and a swing sweeps each square that the line passes over. A pole as wide as a square could never be laid beside another.
 - **May a pole fold flat onto itself?** Here it may not, since "anything" in the swept area refuses a swing. A pole doubles back by two hinges, into the next row.
+- **Should r and q ask first?** The spec doesn't say. Here r drops a level's moves and q drops every level's, at once and for good, and q is next to the swing key a. They could ask for a second press, or a restart could be undone.
 
 ## Rules that must always hold
 1. A pole never stretches, shrinks, comes apart or bends between its hinges.
@@ -20,6 +21,7 @@
 - In levels 1 to 8 and 10, part of each pole starts where the known route leaves it. In the others, a pole may have to be walked to its place.
 - Once the bag is packed, swings are ignored until a move is undone.
 - Hints and undo cost nothing. Off the known route, a hint gives the fewest moves to undo to get back to it.
-- A newly picked hinge is held by the side that has less of itself in the bag.
+- A newly picked hinge is held by the side that has fewer squares in the bag.
+- On the campsite, only the squares that block a swing are red, even with 16 colors. The rest of the swept area is blue.
 - Every level is open from the start. One that you leave keeps its moves until you quit, and nothing is saved.
 - If the window is too small for a level, the screen says what size it needs, and takes no moves.

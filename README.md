@@ -14,7 +14,7 @@ It needs a terminal that shows UTF-8, and 80 by 24 fits every level.
 
 | Key | What it does |
 |-|-|
-| Arrows | Pick the nearest hinge that way. Each corner and ● is a hinge |
+| Arrows | Pick a near hinge that way, favoring one straight ahead. Each corner and ● is a hinge |
 | Tab, Shift-Tab | Step through all the hinges |
 | Space | Switch which side swings. That side is yellow, in double lines |
 | a, d | Swing counterclockwise or clockwise. Faint lines show where each would land |
@@ -46,8 +46,8 @@ Every level starts with each pole at least partly outside the bag, and its known
 
 - **The sweep.** That an arc takes in no square that it doesn't touch is tested against trigonometry. So is that the pole between the middles of two squares sweeps nothing more.
 - **The levels.** That one is always found, that its poles fill the bag, and that in the early levels they start partly in place. Levels 1 to 14 and three later ones are pinned by checksums, so that a number keeps its level from one version to the next.
-- **The screen.** The tests read it back, and compare it with the game: the red squares and the words for them, the swept area, the bag and its outline, the poles and hinges, a swing as it passes, the count, the score and the hints.
-- **The keys,** including which hinge and side they pick, and a window that's too small.
+- **The screen.** The tests read it back, and compare it with the game: the red squares and the words for them, the swept area, the bag and its outline, the poles and hinges, a swing as it passes, the count, the score and the hints. They also reduce it to 16 colors, and check that only blockers are red and that nothing vanishes into its background.
+- **The keys,** including which hinge and side they pick, the ways that common terminals send them, and a window that's too small.
 
 ## The code
 
