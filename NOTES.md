@@ -1,10 +1,5 @@
 # Notes
 
-## Open questions
-- **How thick is a pole?** The spec doesn't say. Here it's a thin line through the middle of its squares, and a swing sweeps each square that the line passes over. A pole as wide as a square could never be laid beside another.
-- **May a pole fold flat onto itself?** Here it may not, since "anything" in the swept area refuses a swing. A pole doubles back by two hinges, into the next row.
-- **Should r and q ask first?** The spec doesn't say. Here r drops a level's moves and q drops every level's, at once and for good, and q is next to the swing key a. They could ask for a second press, or a restart could be undone.
-
 ## Rules that must always hold
 1. A pole never stretches, shrinks, comes apart or bends between its hinges.
 2. Nothing swings through anything. A swing is refused if something is in the area that it sweeps, even when it would land clear, and it's never refused otherwise.
@@ -13,13 +8,20 @@
 5. I win when every part of every pole is inside the bag's outline, and only then.
 6. Every level starts unpacked, and can be packed in as many moves as its known route says.
 7. My move count is the number of swings that I've made and not taken back.
+8. Restarting and then undoing leaves my game exactly as it was before the restart.
+9. A landing line never hides the bag's outline, except by its letter.
 
 ## Other rules
+- A pole is a thin line through the middle of its squares, and a swing sweeps each square that the line passes over.
+- A pole may not fold flat onto itself. It doubles back by two hinges, into the next row.
 - The bag lies flat and blocks nothing. Its outline is drawn on the squares around it, so a pole on the outline isn't inside.
 - The poles fill the bag exactly, and any way of packing them wins. The known route may not be the shortest.
 - A level's number always gives the same level, in every version. Every pole starts at least partly outside the bag.
 - In levels 1 to 8 and 10, part of each pole starts where the known route leaves it. In the others, a pole may have to be walked to its place.
 - Once the bag is packed, swings are ignored until a move is undone.
+- Neither r nor q asks first. When r drops one or more moves, the level keeps that attempt, and the screen says that u brings it back.
+- Undo brings a kept attempt back whole: the poles, the count, the hinge and side that were held, and any verdict. Further undos take back its swings one by one.
+- Each level keeps its own attempt, until it's brought back or a swing is made on that level. Nothing else loses it, not even a refused swing or a second r.
 - Hints and undo cost nothing. Off the known route, a hint gives the fewest moves to undo to get back to it.
 - A newly picked hinge is held by the side that has fewer squares in the bag.
 - On the campsite, only the squares that block a swing are red, even with 16 colors. The rest of the swept area is blue.
