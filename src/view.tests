@@ -1,6 +1,6 @@
 import ./helpers {
   at, camp_with, drawn_as_pole, first_fold, invisible_squares, marked, pole_squares, pole_through,
-  red_squares, second_fold, squares_where, two_fold_level,
+  read_board, red_squares, second_fold, squares_where, two_fold_level,
 }
 
 fn render(edit session: ui.Session, edit app: App) -> tui.Frame {
@@ -338,4 +338,21 @@ test "each named key does the same, whichever way a terminal sends it" {
   expected = frame_after("{before}{usual}", known).runs()
   expect expected != frame_after(before, known).runs()
   expect frame_after("{before}{other}", known).runs() == expected
+}
+
+// Returns the first character that a square shows. Columns and rows count from 1, inside the fence.
+fn mark_at(frame: tui.Frame, column: Int, row: Int) -> Char? {
+  read_board(frame).get(at(column - 1, row - 1))?.text.char_list().first()
+}
+
+test "level 1 shows the left side of the bag, which its landing lines run along" {
+  for keys in ["", "a"] {
+    frame = frame_after(keys, level.generate(1))
+    expect [3, 4, 6].map(row => mark_at(frame, 5, row)) == ['╭', '╎', '╰']
+    if keys == "" {
+      expect mark_at(frame, 5, 2) == 'd' and mark_at(frame, 5, 8) == 'a'
+    } else {
+      expect frame.text().contains("No room: that swing would hit a tree.")
+    }
+  }
 }
