@@ -175,3 +175,41 @@ test "on any terminal, the grass, the bag, the swept area and each pole have the
   // The part that's held has a color of its own too.
   expect grounds.size == 3 and poles.size == site.poles.size + 1
 }
+
+// Returns the camp after those of these swings that have room.
+fn wandered(start: Camp, choices: [u8]) -> Camp {
+  var site = start
+  for choice in choices {
+    swings = site.swings()
+    site = site.after(swings[choice % swings.size]) catch _ { continue }
+  }
+
+  site
+}
+
+type RecipeNumber = Int where 1 <= it <= 12
+
+// Lists the squares of the outline that have nothing on them, but show neither it nor a letter.
+fn hidden_outline(frame: Frame, site: Camp) -> List<Square> {
+  bare = read_board(drawn(Camp.new(site.ground, site.bag), none))
+  board = read_board(frame)
+  site.bag.outline().filter(square => {
+    site.is_free(square) and not [bare.get(square)?.text, "a ", "d "].has(board.get(square)?.text)
+  })
+}
+
+test "the outline shows wherever nothing stands on it, whatever is held or refused" (
+  number: RecipeNumber,
+  choices: List<u8>,
+  picked: u8,
+) {
+  set_time_limit(120s)
+  site = wandered(level.generate(number).start, choices)
+  swings = site.swings()
+  swing = swings[picked % swings.size]
+  expect hidden_outline(drawn(site, swing.grip()), site) == []
+
+  var frame = Frame.new(size(site))
+  draw_refusal(edit frame, site, swing, site.blockers(swing))
+  expect hidden_outline(frame, site) == []
+}
