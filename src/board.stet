@@ -152,13 +152,15 @@ fn outline_text(square: Square, ring: Area) -> Text {
   "╌╌"
 }
 
-// Marks where a swing would land, in thin lines.
+// Marks where a swing would land, in thin lines. The bag's outline only takes their color.
 fn add_ghost(edit tiles: Tiles, site: Camp, swing: Swing, color: Color) {
   landed = site.poles[swing.pole].swung(swing.hinge, swing.side, swing.turn)
+  outline = site.bag.outline()
   for at, square in landed.squares {
     if swing.side.has(swing.hinge, at) and site.ground.has(square) {
       (left, right, up, down) = links(landed, at)
-      text = "{line_glyph(left, right, up, down)[Int(Weight.thin)]}{if right { "─" } else { " " }}"
+      line = "{line_glyph(left, right, up, down)[Int(Weight.thin)]}{if right { "─" } else { " " }}"
+      text = if outline.has(square) { outline_text(square, site.bag.grown()) } else { line }
       tiles[square] = Tile { text, style: Style { color } }
     }
   }

@@ -22,10 +22,10 @@ test "it draws the fence, the bag, the obstacles and the poles" {
     ▒▒· · · · · · · · · · · · ▒▒
     ▒▒· /\\· a ──┐ · · · · · · ▒▒
     ▒▒· · · · · │ · · ╥ · · · ▒▒
-    ▒▒· ╭╌╌╌╌╌╌╌│ ╮ · ║ · · · ▒▒
+    ▒▒· ╭╌╌╌╌╌╌╌╌╌╮ · ║ · · · ▒▒
     ▒▒· ╎ ┝━━━━━●═════╝ · · · ▒▒
     ▒▒· ╎ · · · │ ╎ · · · · · ▒▒
-    ▒▒· ╰╌╌╌╌╌╌╌│ ╯ · · · · · ▒▒
+    ▒▒· ╰╌╌╌╌╌╌╌╌╌╯ · · · · · ▒▒
     ▒▒· · · ┏━━━━━┥ d · [==]· ▒▒
     ▒▒· · · ┸ · · · · · · · · ▒▒
     ▒▒· · · · · · · · · · · · ▒▒
