@@ -356,3 +356,8 @@ test "level 1 shows the left side of the bag, which its landing lines run along"
     }
   }
 }
+
+test "on level 12, the line whose tip is on the fence still has its letter" {
+  frame = frame_after("", level.generate(12))
+  expect mark_at(frame, 20, 3) == 'd' and mark_at(frame, 25, 13) == 'a'
+}
