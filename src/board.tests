@@ -213,3 +213,61 @@ test "the outline shows wherever nothing stands on it, whatever is held or refus
   draw_refusal(edit frame, site, swing, site.blockers(swing))
   expect hidden_outline(frame, site) == []
 }
+
+// Lists the squares of a landing line that have nothing on them, from the hinge outward.
+fn free_line(site: Camp, swing: Swing) -> List<Square> {
+  (squares, pivot) = (site.poles[swing.pole].squares, site.pivot(swing.grip()))
+  step = if swing.side is :head { -1 } else { 1 }
+  var line = List<Square>(), position = swing.hinge + step
+  while squares.get(position) is some(square) {
+    line.push(square.turned(pivot, swing.turn))
+    position += step
+  }
+
+  poles = pole_squares(site)
+  line.filter(
+    square => site.ground.has(square) and not site.obstacles.has(square) and not poles.has(square)
+  )
+}
+
+fn squares_showing(frame: Frame, text: Str) -> List<Square> {
+  squares_where(frame, shown => shown.text == text).keys()
+}
+
+fn expect_letters_in_place(site: Camp, grip: Grip) {
+  frame = drawn(site, grip)
+  for_a = free_line(site, grip.swing(:counterclockwise))
+  var for_d = free_line(site, grip.swing(:clockwise))
+  if for_d.last() == for_a.last() { _ = for_d.pop() }
+  expect squares_showing(frame, "a ") == for_a.last_items(1)
+  expect squares_showing(frame, "d ") == for_d.last_items(1)
+}
+
+test "each letter is on its line's last free square, whatever is held" (
+  number: RecipeNumber,
+  choices: List<u8>,
+  picked: u8,
+) {
+  set_time_limit(120s)
+  site = wandered(level.generate(number).start, choices)
+  swings = site.swings()
+  expect_letters_in_place(site, swings[picked % swings.size].grip())
+}
+
+// This pole's tail winds around its hinge, so its two landing lines meet, at (8, 4) and (8, 5).
+test "the letters are in place wherever trees stand on two lines that meet" {
+  set_time_limit(120s)
+  grip = Grip { pole: 0, hinge: 1, side: :tail }
+  winding = pole_through([(5, 4), (6, 4), (7, 4), (7, 2), (4, 2), (4, 6), (6, 6)])
+  spots =
+    Set.of(Turn.all.flat_map(turn => free_line(camp_with([winding]), grip.swing(turn)))).keys()
+  expect spots.size == 10
+  for chosen in 0..1 << spots.size {
+    var site = camp_with([winding])
+    for i, spot in spots {
+      if ((chosen >> i) & 1) == 1 { site.add_obstacle(spot, :tree) }
+    }
+
+    expect_letters_in_place(site, grip)
+  }
+}
