@@ -15,6 +15,7 @@
 - A pole is a thin line through the middle of its squares, and a swing sweeps each square that the line passes over.
 - A pole may not fold flat onto itself. It doubles back by two hinges, into the next row.
 - The bag lies flat and blocks nothing. Its outline is drawn on the squares around it, so a pole on the outline isn't inside. Where a landing line crosses the outline, that keeps its marks and takes the line's color.
+- A landing line's letter is on its last free square, counting from the hinge, and a line with no free square has none. If both letters want one square, a has it, and d takes its own line's free square before that, if there is one. The picture of a refused swing has no letters.
 - The poles fill the bag exactly, and any way of packing them wins. The known route may not be the shortest.
 - A level's number always gives the same level, in every version. Every pole starts at least partly outside the bag.
 - In levels 1 to 8 and 10, part of each pole starts where the known route leaves it. In the others, a pole may have to be walked to its place.

@@ -17,7 +17,7 @@ It needs a terminal that shows UTF-8, and 80 by 24 fits every level.
 | Arrows | Pick a near hinge that way, favoring one straight ahead. Each corner and ● is a hinge |
 | Tab, Shift-Tab | Step through all the hinges |
 | Space | Switch which side swings. That side is yellow, in double lines |
-| a, d | Swing counterclockwise or clockwise. Faint lines show where each would land |
+| a, d | Swing counterclockwise or clockwise. Faint lines, marked a and d, show where each would land |
 | u or Backspace, r | Undo a swing, or restart the level |
 | h | Show the known route's next swing |
 | n, p | Go to the next or the previous level. Enter also goes on once the bag is packed |

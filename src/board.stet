@@ -33,15 +33,16 @@ pub fn size(site: Camp) -> (Int, Int) {
   (2 * site.ground.grown().width(), site.ground.grown().height())
 }
 
-// Draws the camp, with a faint line where each turn would take the part that's held. The line ends
-// in that turn's key.
+// Draws the camp, with a faint line where each turn would take the part that's held. The line has
+// that turn's key on it.
 pub fn draw(edit frame: Frame, site: Camp, grip: Grip?) {
   var tiles = ground_tiles(site)
   if grip is some(held) {
     for turn in Turn.all {
       add_ghost(edit tiles, site, held.swing(turn), :numbered(244))
-      label_tip(edit tiles, site, held.swing(turn))
     }
+
+    add_letters(edit tiles, site, held)
   }
 
   add_things(edit tiles, site, grip)
@@ -166,13 +167,22 @@ fn add_ghost(edit tiles: Tiles, site: Camp, swing: Swing, color: Color) {
   }
 }
 
-fn label_tip(edit tiles: Tiles, site: Camp, swing: Swing) {
-  squares = site.poles[swing.pole].squares
-  end = squares[if swing.side is :head { 0 } else { squares.size - 1 }]
-  tip = end.turned(site.pivot(swing.grip()), swing.turn)
-  if site.ground.has(tip) {
-    tiles[tip] = Tile { text: "{key_for(swing.turn)} ", style: Style { color: :numbered(187) } }
+// Puts each turn's key on the last free square of its line. If both want one square, a has it.
+fn add_letters(edit tiles: Tiles, site: Camp, grip: Grip) {
+  var taken: Square? = none
+  for turn in [Turn.counterclockwise, :clockwise] {
+    line = landing_line(site, grip.swing(turn))
+    spot = line.last_where(square => site.is_free(square) and square != taken) else continue
+    tiles[spot] = Tile { text: "{key_for(turn)} ", style: Style { color: :numbered(187) } }
+    taken = spot
   }
+}
+
+// Lists the squares on which a swing would land, from the hinge outward.
+fn landing_line(site: Camp, swing: Swing) -> List<Square> {
+  moving = site.poles[swing.pole].part(swing.hinge, swing.side)
+  line = moving.map(square => square.turned(site.pivot(swing.grip()), swing.turn))
+  if swing.side is :head { line.reversed() } else { line }
 }
 
 fn add_things(edit tiles: Tiles, site: Camp, grip: Grip?) {
