@@ -361,3 +361,15 @@ test "on level 12, the line whose tip is on the fence still has its letter" {
   frame = frame_after("", level.generate(12))
   expect mark_at(frame, 20, 3) == 'd' and mark_at(frame, 25, 13) == 'a'
 }
+
+test "level 1 can be played with Caps Lock on" {
+  var app = App.new(level.generate(1)), session = ui.Session.new((80, 24))
+  screen = press(edit session, edit app, "D\tD").text()
+  expect screen.contains("Packed in 2 moves, the same as the known route.")
+  expect press(edit session, edit app, "U").text().contains("Moves        1\n")
+  expect press(edit session, edit app, "N").text().contains("Level 2, the meadow")
+  back = press(edit session, edit app, "P").text()
+  expect back.contains("Level 1, the backyard") and back.contains("Moves        1\n")
+  _ = press(edit session, edit app, "Q")
+  expect session.has_quit()
+}
