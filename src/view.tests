@@ -373,3 +373,22 @@ test "level 1 can be played with Caps Lock on" {
   _ = press(edit session, edit app, "Q")
   expect session.has_quit()
 }
+
+// The second window is too small to play in.
+test "every capital does just what its small letter does, in any window" {
+  set_time_limit(120s)
+  size = each((80, 24), (40, 10))
+  var before = App.new(level.generate(2))
+  before.ask_for_hint()
+  before.swing(before.game.level.route[0].turn)
+  before.switch_side()
+  for letter in "abcdefghijklmnopqrstuvwxyz".char_list() {
+    [small, capital] = [letter, letter.upper_ascii()].map(key => {
+      var app = copy before, session = ui.Session.new(size)
+      frame = press(edit session, edit app, "{key}")
+      (frame.runs(), session.has_quit(), app.game.level.number, app.game.moves.size, app.grip)
+    }) else panic("there are two keys")
+
+    expect (letter, capital) == (letter, small)
+  }
+}
