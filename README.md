@@ -23,7 +23,7 @@ It needs a terminal that shows UTF-8, and 80 by 24 fits every level.
 | n, p | Go to the next or the previous level. Enter also goes on once the bag is packed |
 | q | Quit |
 
-To pack level 1, press d, Tab and d.
+Capitals do the same as small letters. To pack level 1, press d, Tab and d.
 
 ## What's proved
 

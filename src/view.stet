@@ -32,9 +32,9 @@ const key_list: List<(Str, Str)> = [
 // This runs again after every key or timer, so change the state only inside a handler.
 pub fn show(edit app: App) {
   // These work even if the campsite doesn't fit the window, so that nobody is stuck on one.
-  if ui.is_pressed(:char('q')) { ui.quit() }
-  if ui.is_pressed(:char('n')) { app.change_level(1) }
-  if ui.is_pressed(:char('p')) { app.change_level(-1) }
+  if is_letter_pressed('q') { ui.quit() }
+  if is_letter_pressed('n') { app.change_level(1) }
+  if is_letter_pressed('p') { app.change_level(-1) }
 
   if app.news is :swinging(_) and ui.every("swing", step_time) { app.advance_swing() }
 
@@ -71,13 +71,18 @@ fn handle_keys(edit app: App) {
   if is_shift_tab_pressed() { app.pick_along(-1) }
   if ui.is_pressed(:char(' ')) { app.switch_side() }
   for turn in Turn.all {
-    if ui.is_pressed(:char(board.key_for(turn))) { app.swing(turn) }
+    if is_letter_pressed(board.key_for(turn)) { app.swing(turn) }
   }
 
-  if ui.is_pressed(:char('u')) or is_backspace_pressed() { app.undo() }
-  if ui.is_pressed(:char('r')) { app.restart() }
-  if ui.is_pressed(:char('h')) { app.ask_for_hint() }
+  if is_letter_pressed('u') or is_backspace_pressed() { app.undo() }
+  if is_letter_pressed('r') { app.restart() }
+  if is_letter_pressed('h') { app.ask_for_hint() }
   if app.game.camp.is_packed() and ui.is_pressed(:enter) { app.change_level(1) }
+}
+
+// With Caps Lock on, this arrives as a capital.
+fn is_letter_pressed(letter: Char) -> Bool {
+  ui.is_pressed(:char(letter)) or ui.is_pressed(:char(letter.upper_ascii()))
 }
 
 // The Linux console sends this as Alt-Tab.
