@@ -392,3 +392,29 @@ test "every capital does just what its small letter does, in any window" {
     expect (letter, capital) == (letter, small)
   }
 }
+
+// Returns the screen's words with one space between them, however they were wrapped.
+fn words_on(frame: tui.Frame) -> Text { frame.text().words().list().join(" ") }
+
+// Returns level 1, packed after this many swings to and fro that got nowhere.
+fn packed_after(detours: Int) -> App {
+  var app = App.new(level.generate(1))
+  for _ in 0..detours {
+    app.swing(:clockwise)
+    app.swing(:counterclockwise)
+  }
+
+  app.swing(:clockwise)
+  app.pick_along(1)
+  app.swing(:clockwise)
+  app
+}
+
+test "the verdict on 10,002 moves fits level 1's smallest window" {
+  set_time_limit(120s)
+  var app = packed_after(5_000), session = ui.Session.new((54, 17))
+  words = words_on(render(edit session, edit app))
+  expect words.contains("Packed in 10,002 moves, 10,000 more than the known route.")
+  expect words.ends_with("Enter: next level. r: try again.")
+  expect words.contains("Moves 10,002") and not words.contains("…")
+}
