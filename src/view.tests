@@ -418,3 +418,53 @@ test "the verdict on 10,002 moves fits level 1's smallest window" {
   expect words.ends_with("Enter: next level. r: try again.")
   expect words.contains("Moves 10,002") and not words.contains("…")
 }
+
+// Returns how many rows a text needs, if each row takes as many words as it can.
+fn fewest_rows(text: Str, columns: Int) -> Int {
+  var rows = 1, used = -1
+  for word in text.words() {
+    used += 1 + word.size
+    if used > columns { (rows, used) = (rows + 1, word.size) }
+  }
+
+  rows
+}
+
+test "the whole verdict shows in any window, and in full words wherever they fit" {
+  set_time_limit(120s)
+  (detours, count, extra) = each(
+    (1, "4", "2"),
+    (498, "998", "996"),
+    (499, "1,000", "998"),
+    (500, "1,002", "1,000"),
+    (5_000, "10,002", "10,000"),
+  )
+  var app = packed_after(detours)
+  comparison = "Packed in {count} moves, {extra} more than the known route."
+  full = "{comparison} Enter goes to the next level, and r tries again."
+  for columns in [54, 55, 56, 57, 58, 59, 60, 80] {
+    for rows in [17, 18, 19, 20, 23, 24] {
+      var session = ui.Session.new((columns, rows))
+      frame = render(edit session, edit app)
+      top = frame.text().lines().find_where(line => line.contains("Packed"))
+        else panic("no verdict")
+      fits = fewest_rows(full, columns) <= rows - top
+      words = words_on(frame)
+      expect words.ends_with(
+        if fits { full } else { "{comparison} Enter: next level. r: try again." }
+      )
+      expect words.contains("Moves {count} ") and words.contains("q quit")
+    }
+  }
+}
+
+test "nothing is cut off in level 1's smallest window, whatever keys are pressed" (
+  choices: List<u8>,
+) {
+  set_time_limit(120s)
+  keys = ["a", "d", "d", " ", "\t", "u", "h", "r"]
+  var app = App.new(level.generate(1)), session = ui.Session.new((54, 17))
+  for choice in choices {
+    expect not press(edit session, edit app, keys[choice % keys.size]).text().contains("…")
+  }
+}
