@@ -19,6 +19,7 @@
 - The poles fill the bag exactly, and any way of packing them wins. The known route may not be the shortest.
 - A level's number always gives the same level, in every version. Every pole starts at least partly outside the bag.
 - In levels 1 to 8 and 10, part of each pole starts where the known route leaves it. In the others, a pole may have to be walked to its place.
+- Move counts of 1,000 or more have commas. The verdict shows whole in any window that's large enough to play in. It may run into the margins, and its words on Enter and r are shortened only if it still wouldn't fit.
 - Once the bag is packed, swings are ignored until a move is undone.
 - Neither r nor q asks first. When r drops one or more moves, the level keeps that attempt, and the screen says that u brings it back.
 - Undo brings a kept attempt back whole: the poles, the count, the hinge and side that were held, and any verdict. Further undos take back its swings one by one.

@@ -49,15 +49,23 @@ pub fn show(edit app: App) {
     }
 
     handle_keys(edit app)
-    ui.column(gap: 1, padding: ((columns - width) / 2, (rows - height) / 2), () => {
-      title(app.game.level)
-      ui.row(height: :fixed(middle_height), gap: 2, () => {
-        ui.canvas(width: :fixed(board_width), (edit frame) => draw_board(edit frame, app))
-        ui.column(width: :fixed(sidebar_width), () => sidebar(app.game))
+    (left, top) = ((columns - width) / 2, (rows - height) / 2)
+    ui.column(height: :fixed(top), () => {})
+    ui.column(gap: 1, () => {
+      ui.column(gap: 1, padding: (left, 0), () => {
+        title(app.game.level)
+        ui.row(height: :fixed(middle_height), gap: 2, () => {
+          ui.canvas(width: :fixed(board_width), (edit frame) => draw_board(edit frame, app))
+          ui.column(width: :fixed(sidebar_width), () => sidebar(app.game))
+        })
       })
 
-      (text, style) = message(app)
-      ui.text(text, style: style)
+      if app.game.score() is some(score) {
+        show_verdict(verdict(app.game, score), left, columns, message_rows + rows - top - height)
+      } else {
+        (text, style) = message(app)
+        ui.column(padding: (left, 0), () => ui.text(text, style: style))
+      }
     })
   })
 }
@@ -118,8 +126,8 @@ fn title(level: Level) {
 }
 
 fn sidebar(game: Game) {
-  ui.label("Moves        {game.moves.size}", style: bold)
-  ui.label("Known route  {game.level.route.size}")
+  ui.label("Moves        {game.moves.size.with_commas()}", style: bold)
+  ui.label("Known route  {game.level.route.size.with_commas()}")
   ui.label("")
   for (keys, action) in key_list {
     ui.styled_text([tui.Run { text: keys.pad_end(6), style: bold }, tui.Run { text: action }])
@@ -127,8 +135,6 @@ fn sidebar(game: Game) {
 }
 
 fn message(app: App) -> (Text, Style) {
-  if app.game.score() is some(score) { return (verdict(app.game, score), good) }
-
   match app.news {
     :nothing | :swinging(_) =>
       ("Fold every pole into the bag's outline.\nEach corner and ● is a hinge.", Style {})
@@ -151,12 +157,24 @@ fn moves(count: Int) -> Text { count.with_noun("move", "moves") }
 
 fn verdict(game: Game, score: Score) -> Text {
   comparison = match score {
-    :shorter_by(count) => "{count} fewer than the known route!"
+    :shorter_by(count) => "{count.with_commas()} fewer than the known route!"
     :same => "the same as the known route."
-    :longer_by(count) => "{count} more than the known route."
+    :longer_by(count) => "{count.with_commas()} more than the known route."
   }
 
-  "Packed in {moves(game.moves.size)}, {comparison}\nEnter goes to the next level, and r tries again."
+  "Packed in {moves(game.moves.size)}, {comparison}"
+}
+
+// A long game's verdict is wider than the campsite, so it may run into the margins. These columns
+// and rows are all that the window has left, and words are dropped only if they're too few.
+fn show_verdict(summary: Str, margin: Size, columns: Size, rows: Int) {
+  keys = "Enter goes to the next level, and r tries again."
+  in_full = ["{summary}\n{keys}", "{summary} {keys}"]
+  text = in_full.first_where(text => tui.wrap([tui.Run { text }], columns).size <= rows)
+    else "{summary} Enter: next level. r: try again."
+
+  spare = columns - tui.display_width(summary)
+  ui.column(padding: ((spare / 2).clamp(0, margin), 0), () => ui.text(text, style: good))
 }
 
 // Names each kind of thing on these squares, as in "a tree and the cooler".
