@@ -18,7 +18,8 @@ It needs a terminal that shows UTF-8, and 80 by 24 fits every level.
 | Tab, Shift-Tab | Step through all the hinges |
 | Space | Switch which side swings. That side is yellow, in double lines |
 | a, d | Swing counterclockwise or clockwise. Faint lines, marked a and d, show where each would land |
-| u or Backspace, r | Undo a swing, or restart the level |
+| u or Backspace | Undo a swing or a restart |
+| r | Restart the level. Until you swing again, u brings the whole attempt back |
 | h | Show the known route's next swing |
 | n, p | Go to the next or the previous level. Enter also goes on once the bag is packed |
 | q | Quit |

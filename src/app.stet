@@ -23,12 +23,19 @@ pub table Direction | x: Int | y: Int {
   down              | 0      | 1
 }
 
+// A game that a restart dropped, and the hinge and side that were held in it.
+pub data Attempt { game: Frozen<Game>, grip: Grip }
+
+// A level as the player left it.
+data Progress { game: Game, kept: Attempt? }
+
 pub type App {
   pub readonly game: Game,
   pub readonly grip: Grip,
   pub readonly news: News = :nothing,
-  // The games on other levels, as the player left them.
-  set_aside: Map<level.Number, Frozen<Game>> = Map(),
+  // What an undo would bring back, after a restart of this level.
+  pub readonly kept: Attempt? = none,
+  set_aside: Map<level.Number, Frozen<Progress>> = Map(),
 }
   // The player always holds a hinge.
   claim @game.camp.has_hinge(@grip.swing(:clockwise))
@@ -38,11 +45,26 @@ pub type App {
   }
   // There's a move to show while one is being shown.
   claim if @news is :swinging(_) { not @game.moves.is_empty() }
-  claim every number, left in @set_aside { left.level.number == number }
+  claim can_bring_back(@kept, @game)
+  claim every number, left in @set_aside {
+    left.game.level.number == number and can_bring_back(left.kept, left.game)
+  }
   // Nothing that the player does on one level touches another.
   claim every method except [change_level] {
     identical(@set_aside, old @set_aside) and identical(@game.level, old @game.level)
   }
+  // Picking a hinge or a side, or asking for a hint, never loses a kept attempt.
+  claim every method except [swing, undo, restart, change_level] { identical(@kept, old @kept) }
+
+// Says that any kept attempt is one at this level, and that it wouldn't replace any newer moves.
+spec fn can_bring_back(kept: Attempt?, game: Game) -> Bool {
+  if kept is some(attempt) {
+    identical(attempt.game.level, game.level)
+      and attempt.game.camp.has_hinge(attempt.grip.swing(:clockwise))
+      and not attempt.game.moves.is_empty()
+      and game.moves.is_empty()
+  }
+}
 
 pub fn App.new(take level: Level) -> App {
   App { grip: grips(level.start)[0], game: Game.new(level) }
@@ -118,17 +140,25 @@ pub fn App.swing(edit self, turn: Turn) {
     identical(@game.camp, before.camp.after(asked))
       and @game.moves.size == before.moves.size + 1
       and @news is :swinging(_)
+      and @kept is none
   } else {
-    identical(@game, before) and @news == :refused(asked, before.camp.blockers(asked))
+    identical(@game, before)
+      and identical(@kept, old @kept)
+      and @news == :refused(asked, before.camp.blockers(asked))
   }
 
   if @game.camp.is_packed() { return }
 
   swing = @grip.swing(turn)
-  @news = :swinging(1)
 
   // allow(slow-guard): a pole has only a few hinges.
-  @game.swing(swing) catch Blocked { squares } { @news = :refused(swing, squares) }
+  @game.swing(swing) catch Blocked { squares } {
+    @news = :refused(swing, squares)
+    return
+  }
+
+  @news = :swinging(1)
+  @kept = none
 }
 
 pub fn App.advance_swing(edit self) {
@@ -139,15 +169,24 @@ pub fn App.advance_swing(edit self) {
   }
 }
 
+// Takes back the last swing, or else the restart that dropped the kept attempt.
 pub fn App.undo(edit self) {
   spec before = old @game
-  claim match before.moves.last() {
-    some(last) =>
-      identical(@game.camp, last.before.value) and @game.moves.size == before.moves.size - 1
-    none => identical(@game, before)
+  claim if before.moves.last() is some(last) {
+    identical(@game.camp, last.before.value) and @game.moves.size == before.moves.size - 1
+  } else if old @kept is some(attempt) {
+    identical(@game, attempt.game.value) and @grip == attempt.grip
+  } else {
+    identical(@game, before) and @news is :nothing_to_undo
   }
 
-  if @game.undo() is some(swing) {
+  claim @kept is none
+
+  if @kept.take() is some(attempt) {
+    @game = attempt.game.value
+    @grip = attempt.grip
+    @news = :nothing
+  } else if @game.undo() is some(swing) {
     @grip = swing.grip()
     @news = :nothing
   } else {
@@ -167,8 +206,15 @@ pub fn App.ask_for_hint(edit self) {
 }
 
 pub fn App.restart(edit self) {
-  claim @game.moves.is_empty() and identical(@game.camp, (old @game).level.start)
+  spec before = old @game
+  claim @game.moves.is_empty() and identical(@game.camp, before.level.start)
+  claim if before.moves.is_empty() {
+    identical(@kept, old @kept)
+  } else {
+    @kept is some(attempt) and identical(attempt.game.value, before) and attempt.grip == old @grip
+  }
 
+  if not @game.moves.is_empty() { @kept = Attempt { game: Frozen.of(@game), grip: @grip } }
   @game.restart()
   @grip = grips(@game.camp)[0]
   @news = :nothing
@@ -187,31 +233,38 @@ pub fn App.change_level(edit self, steps: Int) {
   // The new level is as the player left it, or else at its start.
   claim if @game.level.number != before.level.number {
     match (old @set_aside).get(@game.level.number) {
-      some(left) => identical(@game, left.value)
-      none => @game.moves.is_empty()
+      some(left) => identical(@game, left.game) and identical(@kept, left.kept)
+      none => @game.moves.is_empty() and @kept is none
     }
   }
 
-  // The level that's left keeps its moves, and so do all the others.
-  claim if @game.level.number != before.level.number and not before.moves.is_empty() {
-    @set_aside.get(before.level.number) is some(left) and identical(left.value, before)
+  // The level that's left keeps its moves and any kept attempt, and so do all the others.
+  claim if @game.level.number != before.level.number
+      and (not before.moves.is_empty() or old @kept is not none) {
+    @set_aside.get(before.level.number) is some(left)
+      and identical(left.game, before)
+      and identical(left.kept, old @kept)
   }
 
   claim every number, left in old @set_aside {
     number == wanted
       or number == before.level.number
-      or (@set_aside.get(number) is some(kept) and identical(kept.value, left.value))
+      or (@set_aside.get(number) is some(now) and identical(now.value, left.value))
   }
 
   sum = @game.level.number.checked_add(steps) else return
   number = level.Number.of(sum) else return
-  if not @game.moves.is_empty() { @set_aside[@game.level.number] = Frozen.of(@game) }
-  @game = if @set_aside.swap_remove(number) is some(left) {
-    left.into_owned()
-  } else {
-    Game.new(level.generate(number))
+  if not @game.moves.is_empty() or @kept is not none {
+    @set_aside[@game.level.number] = Frozen.of(Progress { game: @game, kept: @kept })
   }
 
+  Progress { game, kept } = if @set_aside.swap_remove(number) is some(left) {
+    left.into_owned()
+  } else {
+    Progress { game: Game.new(level.generate(number)), kept: none }
+  }
+
+  (@game, @kept) = (game, kept)
   @grip = grips(@game.camp)[0]
   @news = :nothing
 }

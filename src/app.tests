@@ -1,4 +1,5 @@
 import ./helpers { at, camp_with, first_fold, pole_through, second_fold, two_fold_level }
+import ./pole { Pole }
 
 test "the arrows pick the next hinge that way, and stop at the last" {
   var app = App.new(two_fold_level())
@@ -100,4 +101,57 @@ test "undo and restart clear a refusal" {
   app.swing(:clockwise)
   if each(true, false) { app.undo() } else { app.restart() }
   expect app.news is :nothing and app.game.moves.is_empty()
+}
+
+type Action = fold | swing(Turn) | pick | switch_side | hint | undo | restart | other_level
+
+// One level's history in a plain form: how the poles lay after each move, and what r last dropped.
+data History { positions: List<List<Pole>>, dropped: (List<List<Pole>>, Grip)? = none }
+
+test "restarts and undos on two levels agree with a plain history of each" (actions: List<Action>) {
+  set_time_limit(120s)
+  var app = App.new(level.generate(1)), current = 0
+  var histories = [1, 2].map(number => History { positions: [level.generate(number).start.poles] })
+  for action in actions {
+    edit history = histories[current]
+    match action {
+      :fold => {
+        app.ask_for_hint()
+        if app.news is :hint(:swing(swing)) { app.swing(swing.turn) }
+      }
+      :swing(turn) => app.swing(turn)
+      :pick => app.pick_along(1)
+      :switch_side => app.switch_side()
+      :hint => app.ask_for_hint()
+      :undo => {
+        app.undo()
+        if history.dropped.take() is some((positions, grip)) {
+          history.positions = positions
+          expect app.grip == grip and app.news is :nothing
+        } else if history.positions.size > 1 {
+          _ = history.positions.pop()
+        } else {
+          expect app.news is :nothing_to_undo
+        }
+      }
+      :restart => {
+        if history.positions.size > 1 { history.dropped = (history.positions, app.grip) }
+        history.positions.truncate(1)
+        app.restart()
+      }
+      :other_level => {
+        app.change_level(if current == 0 { 1 } else { -1 })
+        current = 1 - current
+      }
+    }
+
+    edit now = histories[current]
+    if action is :fold | :swing(_) and now.positions.last() != app.game.camp.poles {
+      now.positions.push(app.game.camp.poles)
+      now.dropped = none
+    }
+
+    expect app.game.moves.map(move => move.before.poles) + [app.game.camp.poles] == now.positions
+    expect (app.kept is none) == (now.dropped is none)
+  }
 }

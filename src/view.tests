@@ -2,6 +2,7 @@ import ./helpers {
   at, camp_with, drawn_as_pole, first_fold, invisible_squares, marked, pole_squares, pole_through,
   read_board, red_squares, second_fold, squares_where, two_fold_level,
 }
+import ./pole { Pole }
 
 fn render(edit session: ui.Session, edit app: App) -> tui.Frame {
   session.render((edit provider) => with ui.View = edit provider { show(edit app) })
@@ -176,15 +177,17 @@ test "any keys leave a count of the swings made and not undone" (choices: List<u
   set_time_limit(120s)
   keys = ["a", "d", "a", "d", " ", "\t", "\x1b[A", "\x1b[B", "\x1b[C", "\x1b[D", "u", "h", "r"]
   var app = App.new(level.generate(4)), session = ui.Session.new((80, 24))
-  var positions = List.filled(1, app.game.camp.poles)
+  var positions = List.filled(1, app.game.camp.poles), dropped = List<List<Pole>>()
   for choice in choices {
     key = keys[choice % keys.size]
     session.send_keys(key)
     screen = render(edit session, edit app).text()
-    if key == "r" { positions.truncate(1) }
+    if key == "r" and positions.size > 1 { dropped = positions.split_off(1) }
     if key == "u" and positions.size > 1 { _ = positions.pop() }
+    if key == "u" { positions.append(replace(edit dropped, [])) }
     if (key == "a" or key == "d") and positions.last() != app.game.camp.poles {
       positions.push(app.game.camp.poles)
+      dropped.clear()
     }
 
     expect positions.last() == app.game.camp.poles
@@ -467,4 +470,40 @@ test "nothing is cut off in level 1's smallest window, whatever keys are pressed
   for choice in choices {
     expect not press(edit session, edit app, keys[choice % keys.size]).text().contains("…")
   }
+}
+
+// Returns the screen after these keys on level 1, once any swing has come to rest.
+fn settled(keys: Str) -> tui.Frame {
+  var app = App.new(level.generate(1)), session = ui.Session.new((80, 24))
+  var frame = press(edit session, edit app, keys)
+  while session.next_timeout() is some(wait) {
+    session.advance(wait)
+    frame = render(edit session, edit app)
+  }
+
+  frame
+}
+
+test "undo brings back a restarted attempt, even after a refusal and a hint" {
+  expect settled("dr").text().contains("Moves        0\n")
+  expect read_board(settled("dr")) == read_board(settled(""))
+  expect settled("dra").text().contains("No room")
+  expect settled("drahu").runs() == settled("d").runs()
+  expect settled("drahu").text().contains("Moves        1\n")
+  expect settled("drahuu").runs() == settled("").runs()
+  expect settled("drahuuu").text().contains("There's nothing to undo.")
+}
+
+test "each level keeps its own attempt, through a second restart and play on another" {
+  expect settled("d\tdrrnu").text().contains("There's nothing to undo.")
+  expect settled("d\tdrrnuha").text().contains("Moves        1\n")
+  back = settled("d\tdrrnuharp\x7f")
+  expect back.text().contains("Packed in 2 moves, the same as the known route.")
+  expect back.runs() == settled("d\td").runs()
+  expect settled("d\tdrrnuharp\x7fnu").runs() == settled("nha").runs()
+}
+
+test "a new swing ends the kept attempt" {
+  expect settled("d\tdrdu").runs() == settled("").runs()
+  expect settled("d\tdrduu").text().contains("There's nothing to undo.")
 }
