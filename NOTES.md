@@ -21,7 +21,7 @@
 - In levels 1 to 8 and 10, part of each pole starts where the known route leaves it. In the others, a pole may have to be walked to its place.
 - Move counts of 1,000 or more have commas. The verdict shows whole in any window that's large enough to play in. It may run into the margins, and its words on Enter and r are shortened only if it still wouldn't fit.
 - Once the bag is packed, swings are ignored until a move is undone.
-- Neither r nor q asks first. When r drops one or more moves, the level keeps that attempt, and the screen says that u brings it back.
+- Neither r nor q asks first. When r drops one or more moves, the level keeps that attempt, and the screen says that u brings it back whenever it has no refusal or hint to show.
 - Undo brings a kept attempt back whole: the poles, the count, the hinge and side that were held, and any verdict. Further undos take back its swings one by one.
 - Each level keeps its own attempt, until it's brought back or a swing is made on that level. Nothing else loses it, not even a refused swing or a second r.
 - Hints and undo cost nothing. Off the known route, a hint gives the fewest moves to undo to get back to it.

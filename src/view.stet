@@ -136,6 +136,8 @@ fn sidebar(game: Game) {
 
 fn message(app: App) -> (Text, Style) {
   match app.news {
+    :nothing if app.kept is not none =>
+      ("You restarted this level.\nu brings your attempt back, until you make a swing.", Style {})
     :nothing | :swinging(_) =>
       ("Fold every pole into the bag's outline.\nEach corner and ● is a hinge.", Style {})
     :refused(_, squares) => ("No room: that swing would hit {culprits(app, squares)}.", bad)

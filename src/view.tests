@@ -248,8 +248,15 @@ test "u and Backspace each undo one swing" {
   expect screen_after(key).contains("There's nothing to undo.")
 }
 
+// Returns the rows down to the last of the campsite and the sidebar.
+fn above_message(frame: tui.Frame) -> List<List<tui.Run>> {
+  last = frame.text().lines().find_last_where(line => line.contains("▒") or line.contains("quit"))
+    else panic("there's no campsite")
+  copy frame.runs()[..=last]
+}
+
 test "r takes back every swing, even from a packed bag" {
-  expect frame_after("d\tdr").runs() == frame_after("").runs()
+  expect above_message(frame_after("d\tdr")) == above_message(frame_after(""))
 }
 
 // Returns the squares that are highlighted as the held hinge, after these keys.
@@ -506,4 +513,16 @@ test "each level keeps its own attempt, through a second restart and play on ano
 test "a new swing ends the kept attempt" {
   expect settled("d\tdrdu").runs() == settled("").runs()
   expect settled("d\tdrduu").text().contains("There's nothing to undo.")
+}
+
+test "the screen offers the attempt back just while one is kept" {
+  offer = "u brings your attempt back, until you make a swing."
+  for keys in ["dr", "d\tdr", "drr", "dr\t", "dra ", "drnp"] {
+    expect frame_after(keys, level.generate(1), (54, 17)).text().contains(offer)
+  }
+
+  for keys in ["r", "dur", "dru", "druu", "drd", "drdu", "drn"] {
+    expect settled(keys).text().contains("Fold every pole")
+      and not settled(keys).text().contains(offer)
+  }
 }
