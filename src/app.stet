@@ -220,6 +220,17 @@ pub fn App.restart(edit self) {
   @news = :nothing
 }
 
+// Restarting a game that has moves and then undoing leaves everything as it was, but for the news.
+pub fn undo_takes_a_restart_back(before: App) -> ProofOnly<Bool> {
+  require not before.game.moves.is_empty()
+  claim result
+
+  var after = before
+  after.restart()
+  after.undo()
+  proof_only(identical(after, App { ..before, news: :nothing }))
+}
+
 // Goes this many levels forward or back, if there's a level there.
 pub fn App.change_level(edit self, steps: Int) {
   spec before = old @game
