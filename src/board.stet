@@ -36,6 +36,17 @@ pub fn size(site: Camp) -> (Int, Int) {
 // Draws the camp, with a faint line where each turn would take the part that's held. The line has
 // that turn's key on it.
 pub fn draw(edit frame: Frame, site: Camp, grip: Grip?) {
+  paint(edit frame, site, resting_tiles(site, grip), grip)
+}
+
+fn resting_tiles(site: Camp, grip: Grip?) -> Tiles {
+  // A landing line never hides the bag's outline, except by its letter.
+  claim every square: Square {
+    if site.bag.is_beside(square) and site.is_free(square) {
+      shows_outline(result, site, square) or shows_letter(result, square)
+    }
+  }
+
   var tiles = ground_tiles(site)
   if grip is some(held) {
     for turn in Turn.all {
@@ -46,11 +57,27 @@ pub fn draw(edit frame: Frame, site: Camp, grip: Grip?) {
   }
 
   add_things(edit tiles, site, grip)
-  paint(edit frame, site, tiles, grip)
+  tiles
+}
+
+spec fn shows_outline(tiles: Tiles, site: Camp, square: Square) -> Bool {
+  tiles.get(square) is some(tile) and tile.text == outline_text(square, site.bag.grown())
+}
+
+spec fn shows_letter(tiles: Tiles, square: Square) -> Bool {
+  tiles.get(square) is some(tile) and (tile.text == "a " or tile.text == "d ")
 }
 
 // Draws the camp with the area that a refused swing would sweep, and the squares that block it.
 pub fn draw_refusal(edit frame: Frame, site: Camp, swing: Swing, blockers: [Square]) {
+  paint(edit frame, site, refusal_tiles(site, swing, blockers), swing.grip())
+}
+
+fn refusal_tiles(site: Camp, swing: Swing, blockers: [Square]) -> Tiles {
+  claim every square: Square {
+    if site.bag.is_beside(square) and site.is_free(square) { shows_outline(result, site, square) }
+  }
+
   var tiles = ground_tiles(site)
   add_ghost(edit tiles, site, swing, :numbered(229))
   add_things(edit tiles, site, swing.grip())
@@ -66,7 +93,7 @@ pub fn draw_refusal(edit frame: Frame, site: Camp, swing: Swing, blockers: [Squa
     }
   }
 
-  paint(edit frame, site, tiles, swing.grip())
+  tiles
 }
 
 // Draws the camp with a swing this share of the way through its quarter turn.
@@ -125,13 +152,20 @@ fn highlight_hinge(edit frame: Frame, site: Camp, tiles: Tiles, grip: Grip) {
 }
 
 fn ground_tiles(site: Camp) -> Tiles {
+  claim every square: Square {
+    if site.bag.is_beside(square) { shows_outline(result, site, square) }
+  }
+
   var tiles = Tiles()
   for square in site.ground.squares() {
     shade: u8 = if site.bag.has(square) { 145 } else { 239 }
     tiles[square] = Tile { text: bare_ground, style: Style { color: :numbered(shade) } }
   }
 
-  for square in site.bag.outline() {
+  outline = site.bag.outline()
+  for at, square in outline {
+    invariant every done in outline[..at] { shows_outline(tiles, site, done) }
+
     text = outline_text(square, site.bag.grown())
     tiles[square] = Tile { text, style: Style { color: :numbered(179) } }
   }
@@ -155,6 +189,12 @@ fn outline_text(square: Square, ring: Area) -> Text {
 
 // Marks where a swing would land, in thin lines. The bag's outline only takes their color.
 fn add_ghost(edit tiles: Tiles, site: Camp, swing: Swing, color: Color) {
+  claim every square: Square {
+    if site.bag.is_beside(square) and shows_outline(old tiles, site, square) {
+      shows_outline(tiles, site, square)
+    }
+  }
+
   landed = site.poles[swing.pole].swung(swing.hinge, swing.side, swing.turn)
   outline = site.bag.outline()
   for at, square in landed.squares {
@@ -169,6 +209,10 @@ fn add_ghost(edit tiles: Tiles, site: Camp, swing: Swing, color: Color) {
 
 // Puts each turn's key on the last free square of its line. If both want one square, a has it.
 fn add_letters(edit tiles: Tiles, site: Camp, grip: Grip) {
+  claim every square: Square {
+    tiles.get(square) == (old tiles).get(square) or shows_letter(tiles, square)
+  }
+
   var taken: Square? = none
   for turn in [Turn.counterclockwise, :clockwise] {
     line = landing_line(site, grip.swing(turn))
@@ -191,6 +235,10 @@ fn add_things(edit tiles: Tiles, site: Camp, grip: Grip?) {
 }
 
 fn add_obstacles(edit tiles: Tiles, site: Camp) {
+  claim every square: Square {
+    if site.is_free(square) { tiles.get(square) == (old tiles).get(square) }
+  }
+
   for square, obstacle in site.obstacles {
     tiles[square] = match obstacle {
       :fence => Tile { text: "▒▒", style: Style { color: :numbered(94) } }
@@ -207,6 +255,10 @@ fn add_obstacles(edit tiles: Tiles, site: Camp) {
 }
 
 fn add_poles(edit tiles: Tiles, site: Camp, grip: Grip?) {
+  claim every square: Square {
+    if site.is_free(square) { tiles.get(square) == (old tiles).get(square) }
+  }
+
   for i, each in site.poles {
     gripped: [Square] = if grip is some(held) and held.pole == i {
       each.part(held.hinge, held.side)
