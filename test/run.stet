@@ -38,28 +38,48 @@ fn hinted_key(terminal: net.Conn, edit screen: tui.Pane) -> Text {
   if screen.frame(0).text().contains("counterclockwise.") { "a" } else { "d" }
 }
 
-fn main() {
+// Starts the program in a window of this size, plays it, and expects it to end by the last key.
+fn in_window<E>(columns: u16, rows: u16, play_game: fn(net.Conn, edit tui.Pane) fails E) {
   program = settings.program("PROGRAM") else panic("PROGRAM isn't set")
   options = exec.Start {
     input: :terminal,
     output: :terminal,
-    rows: 24,
-    columns: 80,
+    rows,
+    columns,
     input_permit: exec.any_input(),
   }
 
   :started(child) = exec.start(program, options) else panic("it didn't start")
   terminal = Exec.stream(child, :input) else panic("it has no terminal")
-  var screen = tui.Pane.new(80, 24, 0)
+  var screen = tui.Pane.new(columns, rows, 0)
   wait_for(terminal, edit screen, "Level 1, the backyard")
-  play(terminal, edit screen, "a", "No room: that swing would hit a tree.")
-  play(terminal, edit screen, "d\td", "Packed in 2 moves, the same as the known route.")
-  play(terminal, edit screen, "\r", "Level 2, the meadow")
-  play(terminal, edit screen, "n".repeat(10), "Level 12, the wilderness")
-  play_long_game(terminal, edit screen)
-  terminal.add("q".bytes)
+  play_game(terminal, edit screen)
 
   // Read to the end, since it can't end while the terminal's buffer is full.
   while tasks.limit_waits(10s, () => terminal.next()) is not none {}
   if not exec.wait_for_end(child) is :exited(0) { panic("it didn't end cleanly") }
+}
+
+fn main() {
+  in_window(80, 24, (terminal, edit screen) => {
+    play(terminal, edit screen, "a", "No room: that swing would hit a tree.")
+    play(terminal, edit screen, "d\td", "Packed in 2 moves, the same as the known route.")
+    play(terminal, edit screen, "\r", "Level 2, the meadow")
+    play(terminal, edit screen, "n".repeat(10), "Level 12, the wilderness")
+    play_long_game(terminal, edit screen)
+    terminal.add("q".bytes)
+  })
+
+  // This is level 1's smallest window, and Caps Lock is on.
+  in_window(54, 17, (terminal, edit screen) => {
+    for round in 1..=100 {
+      play(terminal, edit screen, "DA".repeat(50), "Moves        {(100 * round).with_commas()}")
+    }
+
+    play(terminal, edit screen, "D\tD", "Packed in 10,002 moves, 10,000 more than the known")
+    wait_for(terminal, edit screen, "route. Enter: next level. r: try again.")
+    play(terminal, edit screen, "R", "u brings your attempt back")
+    play(terminal, edit screen, "NPU", "Packed in 10,002 moves")
+    terminal.add("Q".bytes)
+  })
 }
