@@ -129,7 +129,7 @@ proof fn is_on_circle_at(a: Int, b: Int, angle: Angle, x: Int, y: Int) {
   (c, s, h) = (angle.adjacent, angle.opposite, angle.hypotenuse)
   (p, q) = (a * c - b * s, a * s + b * c)
   is_between_edges(p, h, x)
-  is_between_edges(q, h, y)
+  is_between_edges(q, h, y)  // The same goes for the other axis.
   prove 4 * p * p + 4 * q * q == radius_of(a, b) * h * h
   prove near(x) + near(y) <= radius_of(a, b) <= far(x) + far(y)
 }
