@@ -1,5 +1,8 @@
 # Notes
 
+## Open questions
+- **Should r do anything when no moves have been made?** Here it still goes back to the first hinge, and keeps no new attempt, so u doesn't bring back the hinge that was held. Rule 8 is read as being about a restart that drops moves.
+
 ## Rules that must always hold
 1. A pole never stretches, shrinks, comes apart or bends between its hinges.
 2. Nothing swings through anything. A swing is refused if something is in the area that it sweeps, even when it would land clear, and it's never refused otherwise.

@@ -33,11 +33,13 @@ Capitals do the same as small letters. To pack level 1, press d, Tab and d.
 - A swing is refused exactly when something stands on a square that it sweeps. The refusal has just those squares, and is always for the part that's held, as the poles lie now.
 - The swept squares include every one that the middle of a moving square goes over. That's proved for the angles of right triangles with whole-number sides, which come as close as you like to any angle.
 - A swing counts as one move, a refused one changes nothing, and undoing one puts the game back as it was. The counted moves always lead from the level's start to where the poles lie now.
+- Restarting a game that has moves and then undoing leaves it exactly as it was, with the same hinge and side held. Each level keeps that attempt until it's brought back or a swing is made there, and nothing else loses it.
 - Picking a hinge or a side, or asking for a hint, moves nothing. Swings are ignored while the bag is packed, and a level that you leave keeps its moves.
 - There's a score exactly when every pole is wholly inside the bag, and it gives the true difference from the known route's length.
 - On the known route, a hint is its next swing, which has room. Off it, a hint is the fewest moves to undo to get back.
+- At rest or after a refusal, each square of the bag's outline that has no pole or obstacle on it is given its own marks, or at rest a key's letter. Which marks those are, and painting them on the screen, are only tested.
 
-The proofs end at the game's state and the actions on it, so they don't cover the keys or the screen. They're about actions that finish, and don't rule out a panic.
+Apart from that last one, the proofs end at the game's state and the actions on it, so they don't cover the keys or the screen. They're about actions that finish, and don't rule out a panic.
 
 ## What's checked as it runs
 
@@ -47,8 +49,8 @@ Every level starts with each pole at least partly outside the bag, and its known
 
 - **The sweep.** That an arc takes in no square that it doesn't touch is tested against trigonometry. So is that the pole between the middles of two squares sweeps nothing more.
 - **The levels.** That one is always found, that its poles fill the bag, and that in the early levels they start partly in place. Levels 1 to 14 and three later ones are pinned by checksums, so that a number keeps its level from one version to the next.
-- **The screen.** The tests read it back, and compare it with the game: the red squares and the words for them, the swept area, the bag and its outline, the poles and hinges, a swing as it passes, the count, the score and the hints. They also reduce it to 16 colors, and check that only blockers are red and that nothing vanishes into its background.
-- **The keys,** including which hinge and side they pick, the ways that common terminals send them, and a window that's too small.
+- **The screen.** The tests read it back, and compare it with the game: the red squares and the words for them, the swept area, the bag and its outline, the poles and hinges, the landing lines' letters, a swing as it passes, the count, the score, the hints and the offer to undo a restart. They check that the verdict shows whole in windows from the smallest up, for games of up to 10,002 moves. They also reduce it to 16 colors, and check that only blockers are red and that nothing vanishes into its background.
+- **The keys,** including which hinge and side they pick, their capitals, the ways that common terminals send them, and a window that's too small.
 
 ## The code
 
@@ -57,7 +59,7 @@ Every level starts with each pole at least partly outside the bag, and its known
 | grid, pole, camp | The geometry of a quarter turn, the poles, and the rules for a swing |
 | proofs/grid | Why an arc has no gaps, and so can't slip past the fence |
 | packing, level, scenery | Packing a bag, unfolding it, and placing the obstacles |
-| game, app | Moves, undo, score and hints, and the hinge that the player holds |
+| game, app | Moves, undo, score and hints, the hinge that the player holds, and the attempt that a restart keeps |
 | board, view, main | Drawing the campsite, the screen and its keys, and the terminal |
 
 test/run.stet plays the built program on a pseudo-terminal.
