@@ -1,7 +1,7 @@
 # Notes
 
 ## Open questions
-- **Should r do anything when no moves have been made?** Here it still goes back to the first hinge, and keeps no new attempt, so u doesn't bring back the hinge that was held. Rule 8 is read as being about a restart that drops moves.
+- **Should every level remember its held hinge?** The ticket saves the hinge and side of the level that I'm on, and n and p have always arrived at the first hinge. So "as I left it" is read as a level's swings, hinted mark, kept attempt and best, and any level but the one that I was on opens at its first hinge.
 
 ## Rules that must always hold
 1. A pole never stretches, shrinks, comes apart or bends between its hinges.
@@ -11,8 +11,11 @@
 5. I win when every part of every pole is inside the bag's outline, and only then.
 6. Every level starts unpacked, and can be packed in as many moves as its known route says.
 7. My move count is the number of swings that I've made and not taken back.
-8. Restarting and then undoing leaves my game exactly as it was before the restart.
+8. Restarting a game that has moves and then undoing leaves my game exactly as it was before the restart.
 9. A landing line never hides the bag's outline, except by its letter.
+10. Quitting and starting again leaves every level's game, kept attempt and best as they were.
+11. A level's best is the best packing that I've really made there, and nothing that I do makes it worse.
+12. A save that can't be read is never changed.
 
 ## Other rules
 - A pole is a thin line through the middle of its squares, and a swing sweeps each square that the line passes over.
@@ -25,10 +28,20 @@
 - Move counts of 1,000 or more have commas. The verdict shows whole in any window that's large enough to play in. It may run into the margins, and its words on Enter and r are shortened only if it still wouldn't fit.
 - Once the bag is packed, swings are ignored until a move is undone.
 - Neither r nor q asks first. When r drops one or more moves, the level keeps that attempt, and the screen says that u brings it back whenever it has no refusal or hint to show.
-- Undo brings a kept attempt back whole: the poles, the count, the hinge and side that were held, and any verdict. Further undos take back its swings one by one.
+- Undo brings a kept attempt back whole: the poles, the count, the hinted mark, the hinge and side that were held, and any verdict. Further undos take back its swings one by one.
 - Each level keeps its own attempt, until it's brought back or a swing is made on that level. Nothing else loses it, not even a refused swing or a second r.
-- Hints and undo cost nothing. Off the known route, a hint gives the fewest moves to undo to get back to it.
+- With no moves made, r goes back to the first hinge, clears the hinted mark and keeps no new attempt.
+- Hints and undo cost no moves. Off the known route, a hint gives the fewest moves to undo to get back to it.
+- A game is hinted once h has shown any hint in it, even one that only says to undo. On a packed bag h shows none. Undoing swings leaves the mark, and r always clears it.
+- A hinted game's verdict has "with hints" after its count. In the sidebar and the list, "hinted" follows the count.
+- Any unhinted packing beats any hinted one, and between two of the same kind, fewer moves win.
 - A newly picked hinge is held by the side that has fewer squares in the bag.
 - On the campsite, only the squares that block a swing are red, even with 16 colors. The rest of the swept area is blue.
-- Every level is open from the start. One that you leave keeps its moves until you quit, and nothing is saved.
-- If the window is too small for a level, the screen says what size it needs, and takes no moves.
+- Every level is open from the start.
+- If the window is too small for a level or the list, the screen says what size it needs, and takes no moves or choices. The list needs 54 by 17, and l opens it in any window.
+- The list has levels 1 to 12, the one that I'm on, and every other with a best, moves or a kept attempt. A hinted mark alone is saved, but doesn't put a level in the list.
+- In the list, Up and Down stop at the ends, and only they, Enter, l, Esc and q do anything, apart from Ctrl-C, Ctrl-L and Ctrl-Z. Enter on the level that I'm on just goes back. Where a row is too wide for the window, each level's number has a line of its own.
+- q, Ctrl-C and closing the terminal lose nothing. Being killed loses at most the last two seconds, and never damages the save.
+- A start exits with 1, naming the file, if the save is damaged or unreadable, or another copy is playing on it. A missing or empty save starts afresh, and its folder is made if that's missing too.
+- While the save can't be written, every screen says "Not saved", and it's tried again each second. Quitting unsaved says why and exits with 1, also by Ctrl-C. After a signal it says why, and still ends by that signal.
+- If something else changes the save during play, it's left as it is, and the game is "Not saved". If it's removed or emptied, it's written again.
