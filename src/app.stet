@@ -139,6 +139,7 @@ pub fn App.swing(edit self, turn: Turn) {
   } else if before.camp.blockers(asked).is_empty() {
     identical(@game.camp, before.camp.after(asked))
       and @game.moves.size == before.moves.size + 1
+      and @game.is_hinted == before.is_hinted
       and @news is :swinging(_)
       and @kept is none
   } else {
@@ -173,7 +174,9 @@ pub fn App.advance_swing(edit self) {
 pub fn App.undo(edit self) {
   spec before = old @game
   claim if before.moves.last() is some(last) {
-    identical(@game.camp, last.before.value) and @game.moves.size == before.moves.size - 1
+    identical(@game.camp, last.before.value)
+      and @game.moves.size == before.moves.size - 1
+      and @game.is_hinted == before.is_hinted
   } else if old @kept is some(attempt) {
     identical(@game, attempt.game.value) and @grip == attempt.grip
   } else {
@@ -196,18 +199,20 @@ pub fn App.undo(edit self) {
 
 // Picks the hinge and side for the known route's next swing, and leaves the swing to the player.
 pub fn App.ask_for_hint(edit self) {
-  claim identical(@game, old @game)
-  claim if @game.hint() is some(hint) { @news == :hint(hint) }
-  claim if @game.hint() is some(:swing(swing)) { @grip.swing(swing.turn) == swing }
+  spec before = old @game
+  claim identical(@game.camp, before.camp) and identical(@game.moves, before.moves)
+  claim @game.is_hinted == (before.is_hinted or not before.camp.is_packed())
+  claim if before.hint() is some(hint) { @news == :hint(hint) }
+  claim if before.hint() is some(:swing(swing)) { @grip.swing(swing.turn) == swing }
 
-  hint = @game.hint() else return
+  hint = @game.take_hint() else return
   if hint is :swing(swing) { @grip = swing.grip() }
   @news = :hint(hint)
 }
 
 pub fn App.restart(edit self) {
   spec before = old @game
-  claim @game.moves.is_empty() and identical(@game.camp, before.level.start)
+  claim @game.moves.is_empty() and identical(@game.camp, before.level.start) and not @game.is_hinted
   claim if before.moves.is_empty() {
     identical(@kept, old @kept)
   } else {
@@ -245,13 +250,13 @@ pub fn App.change_level(edit self, steps: Int) {
   claim if @game.level.number != before.level.number {
     match (old @set_aside).get(@game.level.number) {
       some(left) => identical(@game, left.game) and identical(@kept, left.kept)
-      none => @game.moves.is_empty() and @kept is none
+      none => @game.moves.is_empty() and not @game.is_hinted and @kept is none
     }
   }
 
-  // The level that's left keeps its moves and any kept attempt, and so do all the others.
+  // The level that's left keeps its moves, its mark and any kept attempt, and so do all the others.
   claim if @game.level.number != before.level.number
-      and (not before.moves.is_empty() or old @kept is not none) {
+      and (not before.moves.is_empty() or before.is_hinted or old @kept is not none) {
     @set_aside.get(before.level.number) is some(left)
       and identical(left.game, before)
       and identical(left.kept, old @kept)
@@ -265,7 +270,7 @@ pub fn App.change_level(edit self, steps: Int) {
 
   sum = @game.level.number.checked_add(steps) else return
   number = level.Number.of(sum) else return
-  if not @game.moves.is_empty() or @kept is not none {
+  if not @game.moves.is_empty() or @game.is_hinted or @kept is not none {
     @set_aside[@game.level.number] = Frozen.of(Progress { game: @game, kept: @kept })
   }
 

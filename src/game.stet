@@ -10,6 +10,7 @@ pub type Game {
   pub readonly level: Level,
   pub readonly camp: Camp,
   pub readonly moves: List<Move> = [],
+  pub readonly is_hinted: Bool = false,
 }
   // The moves that are counted are just those that lead from the level's start to this camp.
   claim identical(camp_after(@moves, @camp, 0), @level.start)
@@ -20,6 +21,8 @@ pub type Game {
   claim @camp.is_same_place_as(@level.start)
   claim every move in @moves { move.before.is_same_place_as(@level.start) }
   claim every method { identical(@level, old @level) }
+  // Swinging and undoing neither set the hinted mark nor clear it.
+  claim every method except [take_hint, restart] { @is_hinted == old @is_hinted }
 
 // The camp as it was after the first `count` moves.
 spec fn camp_after(moves: [Move], now: Camp, count: Int) -> Camp {
@@ -37,7 +40,7 @@ pub type Score = shorter_by(Int) | same | longer_by(Int)
 pub type Hint = swing(Swing) | undo(Int)
 
 pub fn Game.new(take level: Level) -> Game {
-  claim identical(result.level, level) and result.moves.is_empty()
+  claim identical(result.level, level) and result.moves.is_empty() and not result.is_hinted
 
   Game { camp: level.start, level }
 }
@@ -82,10 +85,11 @@ pub fn undo_takes_a_swing_back(game: Game, swing: Swing) -> ProofOnly<Bool> {
 }
 
 pub fn Game.restart(edit self) {
-  claim @moves.is_empty() and identical(@camp, (old @level).start)
+  claim @moves.is_empty() and identical(@camp, (old @level).start) and not @is_hinted
 
   @camp = @level.start
   @moves.clear()
+  @is_hinted = false
 }
 
 // This is none until the bag is packed.
@@ -129,4 +133,15 @@ pub fn Game.hint(self) -> Hint? {
   }
 
   panic("the game didn't start on the route")
+}
+
+// Returns the hint to show to the player, if there is one, and marks the game as hinted by it.
+pub fn Game.take_hint(edit self) -> Hint? {
+  claim result == (old self).hint()
+  claim @is_hinted == (old @is_hinted or result is not none)
+  claim identical(@camp, old @camp) and identical(@moves, old @moves)
+
+  hint = try @hint()
+  @is_hinted = true
+  hint
 }

@@ -10,6 +10,7 @@ import ./level { Level }
 
 const sidebar_width = 22
 const count_rows = 3  // above the sidebar's list of keys
+const count_column = 13
 const message_rows = 2
 const step_time = 35ms
 
@@ -126,12 +127,18 @@ fn title(level: Level) {
 }
 
 fn sidebar(game: Game) {
-  ui.label("Moves        {game.moves.size.with_commas()}", style: bold)
-  ui.label("Known route  {game.level.route.size.with_commas()}")
+  ui.label(count_row("Moves", game.moves.size, game.is_hinted), style: bold)
+  ui.label(count_row("Known route", game.level.route.size, is_hinted: false))
   ui.label("")
   for (keys, action) in key_list {
     ui.styled_text([tui.Run { text: keys.pad_end(6), style: bold }, tui.Run { text: action }])
   }
+}
+
+// Counts line up, but a long one moves left so as not to be cut off.
+fn count_row(name: Str, count: Int, is_hinted: Bool) -> Text {
+  text = "{count.with_commas()}{if is_hinted { " hinted" } else { "" }}"
+  "{name} ".pad_end(min(count_column, sidebar_width - text.size)) + text
 }
 
 fn message(app: App) -> (Text, Style) {
@@ -164,7 +171,7 @@ fn verdict(game: Game, score: Score) -> Text {
     :longer_by(count) => "{count.with_commas()} more than the known route."
   }
 
-  "Packed in {moves(game.moves.size)}, {comparison}"
+  "Packed in {moves(game.moves.size)}{if game.is_hinted { " with hints" } else { "" }}, {comparison}"
 }
 
 // A long game's verdict is wider than the campsite, so it may run into the margins. These columns

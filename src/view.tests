@@ -178,11 +178,18 @@ test "any keys leave a count of the swings made and not undone" (choices: List<u
   keys = ["a", "d", "a", "d", " ", "\t", "\x1b[A", "\x1b[B", "\x1b[C", "\x1b[D", "u", "h", "r"]
   var app = App.new(level.generate(4)), session = ui.Session.new((80, 24))
   var positions = List.filled(1, app.game.camp.poles), dropped = List<List<Pole>>()
+  var mark = "", dropped_mark = ""
   for choice in choices {
     key = keys[choice % keys.size]
     session.send_keys(key)
     screen = render(edit session, edit app).text()
-    if key == "r" and positions.size > 1 { dropped = positions.split_off(1) }
+    if key == "h" and not screen.contains("Packed") { mark = " hinted" }
+    if key == "r" and positions.size > 1 {
+      (dropped, dropped_mark) = (positions.split_off(1), mark)
+    }
+
+    if key == "r" { mark = "" }
+    if key == "u" and not dropped.is_empty() { mark = dropped_mark }
     if key == "u" and positions.size > 1 { _ = positions.pop() }
     if key == "u" { positions.append(replace(edit dropped, [])) }
     if (key == "a" or key == "d") and positions.last() != app.game.camp.poles {
@@ -191,7 +198,7 @@ test "any keys leave a count of the swings made and not undone" (choices: List<u
     }
 
     expect positions.last() == app.game.camp.poles
-    expect screen.contains("Moves        {positions.size - 1}\n")
+    expect screen.contains("Moves        {positions.size - 1}{mark}\n")
   }
 }
 
@@ -407,8 +414,9 @@ test "every capital does just what its small letter does, in any window" {
 fn words_on(frame: tui.Frame) -> Text { frame.text().words().list().join(" ") }
 
 // Returns level 1, packed after this many swings to and fro that got nowhere.
-fn packed_after(detours: Int) -> App {
+fn packed_after(detours: Int, is_hinted: Bool = false) -> App {
   var app = App.new(level.generate(1))
+  if is_hinted { app.ask_for_hint() }
   for _ in 0..detours {
     app.swing(:clockwise)
     app.swing(:counterclockwise)
@@ -449,8 +457,9 @@ test "the whole verdict shows in any window, and in full words wherever they fit
     (500, "1,002", "1,000"),
     (5_000, "10,002", "10,000"),
   )
-  var app = packed_after(detours)
-  comparison = "Packed in {count} moves, {extra} more than the known route."
+  (is_hinted, with_hints, mark) = each((false, "", ""), (true, " with hints", " hinted"))
+  var app = packed_after(detours, is_hinted)
+  comparison = "Packed in {count} moves{with_hints}, {extra} more than the known route."
   full = "{comparison} Enter goes to the next level, and r tries again."
   for columns in [54, 55, 56, 57, 58, 59, 60, 80] {
     for rows in [17, 18, 19, 20, 23, 24] {
@@ -463,7 +472,7 @@ test "the whole verdict shows in any window, and in full words wherever they fit
       expect words.ends_with(
         if fits { full } else { "{comparison} Enter: next level. r: try again." }
       )
-      expect words.contains("Moves {count} ") and words.contains("q quit")
+      expect words.contains("Moves {count}{mark} ") and words.contains("q quit")
     }
   }
 }
@@ -503,7 +512,7 @@ test "undo brings back a restarted attempt, even after a refusal and a hint" {
 
 test "each level keeps its own attempt, through a second restart and play on another" {
   expect settled("d\tdrrnu").text().contains("There's nothing to undo.")
-  expect settled("d\tdrrnuha").text().contains("Moves        1\n")
+  expect settled("d\tdrrnuha").text().contains("Moves        1 hinted\n")
   back = settled("d\tdrrnuharp\x7f")
   expect back.text().contains("Packed in 2 moves, the same as the known route.")
   expect back.runs() == settled("d\td").runs()
@@ -525,4 +534,19 @@ test "the screen offers the attempt back just while one is kept" {
     expect settled(keys).text().contains("Fold every pole")
       and not settled(keys).text().contains(offer)
   }
+}
+
+test "any hint marks the game, until r begins another" {
+  for keys in ["h", "hdu", "\tdh", "hnp", "hdru", "hdrnpu", "drh"] {
+    expect (keys, settled(keys).text().count(" hinted\n")) == (keys, 1)
+  }
+
+  for keys in ["", "hr", "hdr", "hn", "drhu", "d\tdh", "d\tdhu"] {
+    expect (keys, settled(keys).text().count("hinted")) == (keys, 0)
+  }
+}
+
+test "a hinted game's verdict says so, even if the hinted swing was undone" {
+  screen = settled(each("hdhd", "hdhdud", "hdud\td")).text()
+  expect screen.contains("Packed in 2 moves with hints, the same as the known route.")
 }

@@ -22,12 +22,12 @@ fn play(terminal: net.Conn, edit screen: tui.Pane, keys: Str, expected: Str) {
 fn play_long_game(terminal: net.Conn, edit screen: tui.Pane) {
   to_and_fro = if hinted_key(terminal, edit screen) == "a" { "ad" } else { "da" }
   for round in 1..=20 {
-    play(terminal, edit screen, to_and_fro.repeat(50), "Moves        {(100 * round).with_commas()}")
+    play(terminal, edit screen, to_and_fro.repeat(50), " {(100 * round).with_commas()} hinted")
   }
 
   for count in 2_001..=2_012 {
     key = hinted_key(terminal, edit screen)
-    play(terminal, edit screen, key, "Moves        {count.with_commas()}")
+    play(terminal, edit screen, key, "Moves     {count.with_commas()} hinted")
     wait_for(terminal, edit screen, if count < 2_012 { "is a hinge." } else { "2,000 more" })
   }
 }
