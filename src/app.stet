@@ -1,4 +1,5 @@
 // What the player is doing: the game, the hinge that they hold, and what their last key did.
+import ./best { Best, after_packing }
 import ./camp { Blocked, Camp, Grip, Swing }
 import ./game { Game, Hint }
 import ./grid { Square, Turn }
@@ -27,7 +28,11 @@ pub table Direction | x: Int | y: Int {
 pub data Attempt { game: Frozen<Game>, grip: Grip }
 
 // A level as the player left it.
-data Progress { game: Game, kept: Attempt? }
+data Progress { game: Game, kept: Attempt? = none, best: Best? = none }
+
+fn Progress.is_untouched(self) -> Bool {
+  @game.moves.is_empty() and not @game.is_hinted and @kept is none and @best is none
+}
 
 pub type App {
   pub readonly game: Game,
@@ -35,6 +40,7 @@ pub type App {
   pub readonly news: News = :nothing,
   // What an undo would bring back, after a restart of this level.
   pub readonly kept: Attempt? = none,
+  pub readonly best: Best? = none,
   set_aside: Map<level.Number, Frozen<Progress>> = Map(),
 }
   // The player always holds a hinge.
@@ -55,6 +61,8 @@ pub type App {
   }
   // Picking a hinge or a side, or asking for a hint, never loses a kept attempt.
   claim every method except [swing, undo, restart, change_level] { identical(@kept, old @kept) }
+  // Only a swing can change a level's best.
+  claim every method except [swing, change_level] { @best == old @best }
 
 // Says that any kept attempt is one at this level, and that it wouldn't replace any newer moves.
 spec fn can_bring_back(kept: Attempt?, game: Game) -> Bool {
@@ -148,6 +156,17 @@ pub fn App.swing(edit self, turn: Turn) {
       and @news == :refused(asked, before.camp.blockers(asked))
   }
 
+  // The swing that packs the bag sets the best, unless the old one is as good.
+  claim if @game.camp.is_packed() and not before.camp.is_packed() {
+    spec made = Best { moves: @game.moves.size, is_hinted: @game.is_hinted }
+    @best is some(best)
+      and (best == made or best == old @best)
+      and best.is_as_good_as(made)
+      and if old @best is some(earlier) { best.is_as_good_as(earlier) }
+  } else {
+    @best == old @best
+  }
+
   if @game.camp.is_packed() { return }
 
   swing = @grip.swing(turn)
@@ -160,6 +179,9 @@ pub fn App.swing(edit self, turn: Turn) {
 
   @news = :swinging(1)
   @kept = none
+  if @game.camp.is_packed() {
+    @best = after_packing(@best, Best { moves: @game.moves.size, is_hinted: @game.is_hinted })
+  }
 }
 
 pub fn App.advance_swing(edit self) {
@@ -249,17 +271,23 @@ pub fn App.change_level(edit self, steps: Int) {
   // The new level is as the player left it, or else at its start.
   claim if @game.level.number != before.level.number {
     match (old @set_aside).get(@game.level.number) {
-      some(left) => identical(@game, left.game) and identical(@kept, left.kept)
-      none => @game.moves.is_empty() and not @game.is_hinted and @kept is none
+      some(left) =>
+        identical(@game, left.game) and identical(@kept, left.kept) and @best == left.best
+      none => @game.moves.is_empty() and not @game.is_hinted and @kept is none and @best is none
     }
   }
 
-  // The level that's left keeps its moves, its mark and any kept attempt, and so do all the others.
+  // The level that's left keeps its moves, its mark, its attempt and its best, and so do all the
+  // others.
   claim if @game.level.number != before.level.number
-      and (not before.moves.is_empty() or before.is_hinted or old @kept is not none) {
+      and (not before.moves.is_empty()
+        or before.is_hinted
+        or old @kept is not none
+        or old @best is not none) {
     @set_aside.get(before.level.number) is some(left)
       and identical(left.game, before)
       and identical(left.kept, old @kept)
+      and left.best == old @best
   }
 
   claim every number, left in old @set_aside {
@@ -270,17 +298,16 @@ pub fn App.change_level(edit self, steps: Int) {
 
   sum = @game.level.number.checked_add(steps) else return
   number = level.Number.of(sum) else return
-  if not @game.moves.is_empty() or @game.is_hinted or @kept is not none {
-    @set_aside[@game.level.number] = Frozen.of(Progress { game: @game, kept: @kept })
-  }
+  leaving = Progress { game: @game, kept: @kept, best: @best }
+  if not leaving.is_untouched() { @set_aside[@game.level.number] = Frozen.of(leaving) }
 
-  Progress { game, kept } = if @set_aside.swap_remove(number) is some(left) {
+  Progress { game, kept, best } = if @set_aside.swap_remove(number) is some(left) {
     left.into_owned()
   } else {
-    Progress { game: Game.new(level.generate(number)), kept: none }
+    Progress { game: Game.new(level.generate(number)) }
   }
 
-  (@game, @kept) = (game, kept)
+  (@game, @kept, @best) = (game, kept, best)
   @grip = grips(@game.camp)[0]
   @news = :nothing
 }

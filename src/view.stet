@@ -2,6 +2,7 @@
 import extra/term_ui as ui
 import extra/tui { Style }
 import ./app { App, swing_steps }
+import ./best { Best }
 import ./board
 import ./camp { Camp }
 import ./game { Game, Hint, Score }
@@ -57,7 +58,7 @@ pub fn show(edit app: App) {
         title(app.game.level)
         ui.row(height: :fixed(middle_height), gap: 2, () => {
           ui.canvas(width: :fixed(board_width), (edit frame) => draw_board(edit frame, app))
-          ui.column(width: :fixed(sidebar_width), () => sidebar(app.game))
+          ui.column(width: :fixed(sidebar_width), () => sidebar(app.game, app.best))
         })
       })
 
@@ -126,10 +127,10 @@ fn title(level: Level) {
   )
 }
 
-fn sidebar(game: Game) {
+fn sidebar(game: Game, best: Best?) {
   ui.label(count_row("Moves", game.moves.size, game.is_hinted), style: bold)
   ui.label(count_row("Known route", game.level.route.size, is_hinted: false))
-  ui.label("")
+  ui.label(if best is some(set) { count_row("Best", set.moves, set.is_hinted) } else { "" })
   for (keys, action) in key_list {
     ui.styled_text([tui.Run { text: keys.pad_end(6), style: bold }, tui.Run { text: action }])
   }

@@ -263,7 +263,10 @@ fn above_message(frame: tui.Frame) -> List<List<tui.Run>> {
 }
 
 test "r takes back every swing, even from a packed bag" {
-  expect above_message(frame_after("d\tdr")) == above_message(frame_after(""))
+  // Packing the bag has set a best, which stays.
+  expect above_message(frame_after("d\tdr")) == above_message(frame_after("d\tduu"))
+  expect read_board(frame_after("d\tdr")) == read_board(frame_after(""))
+  expect above_message(frame_after("dadr")) == above_message(frame_after(""))
 }
 
 // Returns the squares that are highlighted as the held hinge, after these keys.
@@ -473,6 +476,7 @@ test "the whole verdict shows in any window, and in full words wherever they fit
         if fits { full } else { "{comparison} Enter: next level. r: try again." }
       )
       expect words.contains("Moves {count}{mark} ") and words.contains("q quit")
+      expect words.contains("Best {count}{mark} ")
     }
   }
 }
@@ -520,7 +524,8 @@ test "each level keeps its own attempt, through a second restart and play on ano
 }
 
 test "a new swing ends the kept attempt" {
-  expect settled("d\tdrdu").runs() == settled("").runs()
+  expect settled("d\tdrdu").runs() == settled("d\tduu").runs()
+  expect settled("drdu").runs() == settled("").runs()
   expect settled("d\tdrduu").text().contains("There's nothing to undo.")
 }
 
@@ -549,4 +554,31 @@ test "any hint marks the game, until r begins another" {
 test "a hinted game's verdict says so, even if the hinted swing was undone" {
   screen = settled(each("hdhd", "hdhdud", "hdud\td")).text()
   expect screen.contains("Packed in 2 moves with hints, the same as the known route.")
+}
+
+// Returns what the sidebar gives as the best, after these keys on level 1.
+fn best_after(keys: Str) -> Text? {
+  (_, rest) = settled(keys).text().cut_text("Best ")
+  copy (try rest).cut('\n').0.trim()
+}
+
+test "only a packing in fewer moves changes the best" {
+  (in_two, in_four) = ("d\td", "dad\td")
+  expect best_after("d\t") is none
+  expect best_after(in_four) == "4"
+  expect best_after("{in_four}r{in_two}") == "2"
+  expect best_after("{in_four}r{in_two}r{in_four}") == "2"
+  expect settled("{in_four}r{in_two}r{in_four}").text().contains("Packed in 4 moves, 2 more")
+}
+
+test "a packing without hints beats a shorter one with them" {
+  expect best_after("hdhd") == "2 hinted" and best_after("hdhdud") == "2 hinted"
+  expect settled("hdhdudrdad\td").text().contains("Packed in 4 moves, 2 more than the known route.")
+  expect best_after("hdhdudrdad\td") == "4"
+  expect best_after("hdhdudrdad\tdrhdhd") == "4"
+}
+
+test "a best belongs to its level, and outlasts undo, restart and leaving" {
+  expect best_after("d\td{each("uu", "r", "uunp", "uurrnnpp")}") == "2"
+  expect best_after("d\tdn") is none
 }
