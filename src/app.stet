@@ -56,13 +56,15 @@ pub type App {
     left.game.level.number == number and can_bring_back(left.kept, left.game)
   }
   // Nothing that the player does on one level touches another.
-  claim every method except [change_level] {
+  claim every method except [change_level, open_level] {
     identical(@set_aside, old @set_aside) and identical(@game.level, old @game.level)
   }
   // Picking a hinge or a side, or asking for a hint, never loses a kept attempt.
-  claim every method except [swing, undo, restart, change_level] { identical(@kept, old @kept) }
+  claim every method except [swing, undo, restart, change_level, open_level] {
+    identical(@kept, old @kept)
+  }
   // Only a swing can change a level's best.
-  claim every method except [swing, change_level] { @best == old @best }
+  claim every method except [swing, change_level, open_level] { @best == old @best }
 
 // Says that any kept attempt is one at this level, and that it wouldn't replace any newer moves.
 spec fn can_bring_back(kept: Attempt?, game: Game) -> Bool {
@@ -260,45 +262,27 @@ pub fn undo_takes_a_restart_back(before: App) -> ProofOnly<Bool> {
 
 // Goes this many levels forward or back, if there's a level there.
 pub fn App.change_level(edit self, steps: Int) {
-  spec before = old @game
-  spec wanted = before.level.number + steps
+  spec wanted = (old @game).level.number + steps
   claim if 1 <= wanted <= Int.max_value() {
     @game.level.number == wanted
   } else {
     identical(self, old self)
   }
 
-  // The new level is as the player left it, or else at its start.
-  claim if @game.level.number != before.level.number {
-    match (old @set_aside).get(@game.level.number) {
-      some(left) =>
-        identical(@game, left.game) and identical(@kept, left.kept) and @best == left.best
-      none => @game.moves.is_empty() and not @game.is_hinted and @kept is none and @best is none
-    }
-  }
-
-  // The level that's left keeps its moves, its mark, its attempt and its best, and so do all the
-  // others.
-  claim if @game.level.number != before.level.number
-      and (not before.moves.is_empty()
-        or before.is_hinted
-        or old @kept is not none
-        or old @best is not none) {
-    @set_aside.get(before.level.number) is some(left)
-      and identical(left.game, before)
-      and identical(left.kept, old @kept)
-      and left.best == old @best
-  }
-
-  claim every number, left in old @set_aside {
-    number == wanted
-      or number == before.level.number
-      or (@set_aside.get(number) is some(now) and identical(now.value, left.value))
-  }
+  claim @has_same_progress_as(old self)
 
   sum = @game.level.number.checked_add(steps) else return
-  number = level.Number.of(sum) else return
-  leaving = Progress { game: @game, kept: @kept, best: @best }
+  @open_level(level.Number.of(sum) else return)
+}
+
+// Goes to a level, which is as the player left it, or else at its start.
+pub fn App.open_level(edit self, number: level.Number) {
+  claim @game.level.number == number and @has_same_progress_as(old self)
+  claim if number == (old @game).level.number { identical(self, old self) }
+
+  if number == @game.level.number { return }
+
+  leaving = @progress()
   if not leaving.is_untouched() { @set_aside[@game.level.number] = Frozen.of(leaving) }
 
   Progress { game, kept, best } = if @set_aside.swap_remove(number) is some(left) {
@@ -310,4 +294,22 @@ pub fn App.change_level(edit self, steps: Int) {
   (@game, @kept, @best) = (game, kept, best)
   @grip = grips(@game.camp)[0]
   @news = :nothing
+}
+
+fn App.progress(self) -> Progress { Progress { game: @game, kept: @kept, best: @best } }
+
+// All that the player has done on a level, or none if it's untouched.
+spec fn App.progress_on(self, number: level.Number) -> Progress? {
+  found = if number == @game.level.number {
+    @progress()
+  } else {
+    (try @set_aside.get(number)).value
+  }
+
+  if found.is_untouched() { none } else { found }
+}
+
+// Says that every level has the same game, kept attempt and best in both.
+pub spec fn App.has_same_progress_as(self, other: App) -> Bool {
+  every number: level.Number { identical(@progress_on(number), other.progress_on(number)) }
 }

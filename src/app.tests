@@ -155,3 +155,16 @@ test "restarts and undos on two levels agree with a plain history of each" (acti
     expect (app.kept is none) == (now.dropped is none)
   }
 }
+
+test "any level opens as it was left, and opening the present one changes nothing" {
+  var app = App.new(level.generate(1))
+  app.swing(:clockwise)
+  app.switch_side()
+  held = app.grip
+  app.open_level(1)
+  expect app.grip == held
+  app.open_level(40)
+  expect app.game.level.number == 40 and app.game.moves.is_empty()
+  app.open_level(1)
+  expect app.game.moves.size == 1
+}
