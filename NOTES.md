@@ -40,7 +40,7 @@
 - Every level is open from the start.
 - If the window is too small for a level or the list, the screen says what size it needs, and takes no moves or choices. The list needs 54 by 17, and l opens it in any window.
 - The list has levels 1 to 12, the one that I'm on, and every other with a best, moves or a kept attempt. A hinted mark alone is saved, but doesn't put a level in the list.
-- In the list, Up and Down stop at the ends, and only they, Enter, l, Esc and q do anything, apart from Ctrl-C, Ctrl-L and Ctrl-Z. Enter on the level that I'm on just goes back. Where a row is too wide for the window, each level's number has a line of its own.
+- In the list, Up and Down stop at the ends, and only they, Enter, l, Esc and q do anything, apart from Ctrl-C, Ctrl-L and Ctrl-Z. Enter on the level that I'm on just goes back. Where a row is wider than 54 columns, each level's number has a line of its own.
 - q, Ctrl-C and closing the terminal lose nothing. Being killed loses at most the last two seconds, and never damages the save.
 - A start exits with 1, naming the file, if the save is damaged or unreadable, or another copy is playing on it. A missing or empty save starts afresh, and its folder is made if that's missing too.
 - While the save can't be written, every screen says "Not saved", and it's tried again each second. Quitting unsaved says why and exits with 1, also by Ctrl-C. After a signal it says why, and still ends by that signal.

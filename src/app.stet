@@ -4,10 +4,14 @@ import ./camp { Blocked, Camp, Grip, Swing }
 import ./game { Game, Hint }
 import ./grid { Square, Turn }
 import ./level { Level }
+import ./level_list { Row }
 import ./pole { Side }
 
 // A swing is shown in this many steps. It has already been made, so no key has to wait for them.
 pub const swing_steps = 6
+
+// The list has this many levels from the first, whether or not they've been played.
+const always_listed = 12
 
 // What the last key did, if there's anything to show for it.
 pub type News =
@@ -30,8 +34,19 @@ pub data Attempt { game: Frozen<Game>, grip: Grip }
 // A level as the player left it.
 data Progress { game: Game, kept: Attempt? = none, best: Best? = none }
 
-fn Progress.is_untouched(self) -> Bool {
-  @game.moves.is_empty() and not @game.is_hinted and @kept is none and @best is none
+fn Progress.is_untouched(self) -> Bool { not @is_played() and not @game.is_hinted }
+
+fn Progress.is_played(self) -> Bool {
+  not @game.moves.is_empty() or @kept is not none or @best is not none
+}
+
+fn Progress.row(self) -> Row {
+  is_under_way = not @game.moves.is_empty() and not @game.camp.is_packed()
+  Row {
+    number: @game.level.number,
+    best: @best,
+    moves: if is_under_way { @game.moves.size } else { none },
+  }
 }
 
 pub type App {
@@ -41,6 +56,8 @@ pub type App {
   // What an undo would bring back, after a restart of this level.
   pub readonly kept: Attempt? = none,
   pub readonly best: Best? = none,
+  // The level that's chosen in the list, while that's open.
+  pub readonly chosen: level.Number? = none,
   set_aside: Map<level.Number, Frozen<Progress>> = Map(),
 }
   // The player always holds a hinge.
@@ -56,15 +73,15 @@ pub type App {
     left.game.level.number == number and can_bring_back(left.kept, left.game)
   }
   // Nothing that the player does on one level touches another.
-  claim every method except [change_level, open_level] {
+  claim every method except [change_level, open_level, open_chosen] {
     identical(@set_aside, old @set_aside) and identical(@game.level, old @game.level)
   }
   // Picking a hinge or a side, or asking for a hint, never loses a kept attempt.
-  claim every method except [swing, undo, restart, change_level, open_level] {
+  claim every method except [swing, undo, restart, change_level, open_level, open_chosen] {
     identical(@kept, old @kept)
   }
   // Only a swing can change a level's best.
-  claim every method except [swing, change_level, open_level] { @best == old @best }
+  claim every method except [swing, change_level, open_level, open_chosen] { @best == old @best }
 
 // Says that any kept attempt is one at this level, and that it wouldn't replace any newer moves.
 spec fn can_bring_back(kept: Attempt?, game: Game) -> Bool {
@@ -312,4 +329,43 @@ spec fn App.progress_on(self, number: level.Number) -> Progress? {
 // Says that every level has the same game, kept attempt and best in both.
 pub spec fn App.has_same_progress_as(self, other: App) -> Bool {
   every number: level.Number { identical(@progress_on(number), other.progress_on(number)) }
+}
+
+// Returns the rows of the list of levels, in order.
+pub fn App.rows(self) -> List<Row> {
+  var rows = Map<level.Number, Row>()
+  for number in 1..=always_listed { rows[number] = Row { number } }
+  for number, left in @set_aside {
+    if left.is_played() { rows[number] = left.row() }
+  }
+
+  rows[@game.level.number] = @progress().row()
+  rows.values().sorted_by(row => row.number)
+}
+
+pub fn App.open_list(edit self) {
+  claim identical(self, App { ..old self, chosen: (old @game).level.number })
+
+  @chosen = @game.level.number
+}
+
+// Moves the choice this many rows down the list, if there's a row there.
+pub fn App.choose_along(edit self, steps: Int) {
+  claim identical(self, App { ..old self, chosen: @chosen })
+
+  rows = @rows()
+  at = rows.find_where(row => row.number == @chosen) else panic("the choice isn't in the list")
+  if rows.get(at + steps) is some(row) { @chosen = row.number }
+}
+
+pub fn App.close_list(edit self) {
+  claim identical(self, App { ..old self, chosen: none })
+
+  @chosen = none
+}
+
+pub fn App.open_chosen(edit self) {
+  claim @game.level.number == old @chosen and @has_same_progress_as(old self)
+
+  @open_level(@chosen.take() else panic("the list isn't open"))
 }

@@ -116,7 +116,10 @@ table Recipe | ground: (Int, Int) | bag: (Int, Int) | poles: Int | twists: Int |
 fn recipe_for(number: Number) -> Recipe { Recipe.all[min(number, Recipe.all.size) - 1] }
 
 // What the level's campsite is called.
-pub fn Level.place(self) -> Text { "the {recipe_for(@number).name}" }
+pub fn place(number: Number) -> Text { "the {recipe_for(number).name}" }
+
+// The length of the level's known route, which is much quicker than making the level.
+pub fn route_length(number: Number) -> Int { recipe_for(number).moves }
 
 // How many times likelier it is for an unfolding swing to straighten a bend than to make one.
 const straightening_odds = 6
@@ -130,6 +133,7 @@ spec fn sticks_out(site: Camp) -> Bool {
 
 pub fn generate(number: Number) -> Level {
   claim result.number == number and sticks_out(result.start)
+  claim result.route.size == route_length(number)
 
   recipe = recipe_for(number)
   var rng = random.new(number)
@@ -160,7 +164,7 @@ fn packed_camp(recipe: Recipe, edit rng: Rng) -> Camp {
 // Returns the unfolded camp and the route back. It's none if the poles jam, or one stays in the
 // bag.
 fn unfold(packed: Camp, recipe: Recipe, edit rng: Rng) -> (Camp, List<Swing>)? {
-  claim if result is some((start, _)) { sticks_out(start) }
+  claim if result is some((start, route)) { sticks_out(start) and route.size == recipe.moves }
 
   var site = packed, route = List<Swing>()
   while route.size < recipe.moves {

@@ -33,7 +33,7 @@ test "a level depends on its number, and on nothing else" {
 fn fingerprint(number: Number) -> Text {
   level = generate(number)
   site = level.start
-  var text = level.place()
+  var text = place(number)
   for square in site.ground.grown().squares() {
     text.add(" {square.x},{square.y},{site.bag.has(square)}")
     if site.obstacles.get(square) is some(kind) { text.add(",{kind.name}") }

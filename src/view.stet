@@ -7,12 +7,15 @@ import ./board
 import ./camp { Camp }
 import ./game { Game, Hint, Score }
 import ./grid { Square, Turn }
-import ./level { Level }
+import ./level
+import ./level_list
 
 const sidebar_width = 22
 const count_rows = 3  // above the sidebar's list of keys
 const count_column = 13
 const message_rows = 2
+const list_width = 54
+const list_height = 17
 const step_time = 35ms
 
 const bold = Style { bold: true }
@@ -26,19 +29,48 @@ const key_list: List<(Str, Str)> = [
   ("a", "counterclockwise"),
   ("d", "clockwise"),
   ("u r", "undo, restart"),
-  ("h", "hint"),
+  ("h l", "hint, level list"),
   ("n p", "next, previous"),
   ("q", "quit"),
 ]
 
 // This runs again after every key or timer, so change the state only inside a handler.
 pub fn show(edit app: App) {
-  // These work even if the campsite doesn't fit the window, so that nobody is stuck on one.
   if is_letter_pressed('q') { ui.quit() }
+  if app.news is :swinging(_) and ui.every("swing", step_time) { app.advance_swing() }
+  if app.chosen is none { show_level(edit app) } else { show_list(edit app) }
+}
+
+fn show_list(edit app: App) {
+  if is_letter_pressed('l') or ui.is_pressed(:escape) { return app.close_list() }
+
+  ui.with_size((columns, rows) => {
+    if columns < list_width or rows < list_height {
+      return ui.text(
+        "This needs a window of {list_width} by {list_height}.\nl goes back, and q quits."
+      )
+    }
+
+    if ui.is_pressed(:up) { app.choose_along(-1) }
+    if ui.is_pressed(:down) { app.choose_along(1) }
+    if ui.is_pressed(:enter) { return app.open_chosen() }
+
+    listed = app.rows()
+    chosen = listed.find_where(row => row.number == app.chosen) else panic("nothing is chosen")
+    ui.column(height: :fill, padding: ((columns - list_width) / 2, 0), () => {
+      ui.text(level_list.heading(listed), style: bold)
+      ui.label("")
+      ui.canvas((edit frame) => level_list.draw(edit frame, listed, chosen))
+      ui.label("↑↓ choose   Enter open   l or Esc back   q quit")
+    })
+  })
+}
+
+fn show_level(edit app: App) {
+  // These work even if the campsite doesn't fit the window, so that nobody is stuck on one.
   if is_letter_pressed('n') { app.change_level(1) }
   if is_letter_pressed('p') { app.change_level(-1) }
-
-  if app.news is :swinging(_) and ui.every("swing", step_time) { app.advance_swing() }
+  if is_letter_pressed('l') { app.open_list() }
 
   ui.with_size((columns, rows) => {
     (board_width, board_height) = board.size(app.game.camp)
@@ -46,7 +78,7 @@ pub fn show(edit app: App) {
     (width, height) = (board_width + 2 + sidebar_width, middle_height + 3 + message_rows)
     if columns < width or rows < height {
       return ui.text(
-        "This needs a window of {width} by {height}.\np goes back a level, and q quits."
+        "This needs a window of {width} by {height}.\np goes back a level, and q quits.\nl lists the levels."
       )
     }
 
@@ -55,7 +87,7 @@ pub fn show(edit app: App) {
     ui.column(height: :fixed(top), () => {})
     ui.column(gap: 1, () => {
       ui.column(gap: 1, padding: (left, 0), () => {
-        title(app.game.level)
+        title(app.game.level.number)
         ui.row(height: :fixed(middle_height), gap: 2, () => {
           ui.canvas(width: :fixed(board_width), (edit frame) => draw_board(edit frame, app))
           ui.column(width: :fixed(sidebar_width), () => sidebar(app.game, app.best))
@@ -117,11 +149,11 @@ fn draw_board(edit frame: tui.Frame, app: App) {
   }
 }
 
-fn title(level: Level) {
+fn title(number: level.Number) {
   ui.styled_text(
     [
       tui.Run { text: "Back in the Tent Bag", style: bold },
-      tui.Run { text: "   Level {level.number}, {level.place()}" },
+      tui.Run { text: "   Level {number}, {level.place(number)}" },
     ],
     wraps: false,
   )
@@ -138,7 +170,7 @@ fn sidebar(game: Game, best: Best?) {
 
 // Counts line up, but a long one moves left so as not to be cut off.
 fn count_row(name: Str, count: Int, is_hinted: Bool) -> Text {
-  text = "{count.with_commas()}{if is_hinted { " hinted" } else { "" }}"
+  text = level_list.count_text(count, is_hinted)
   "{name} ".pad_end(min(count_column, sidebar_width - text.size)) + text
 }
 

@@ -2,6 +2,7 @@ import ./helpers {
   at, camp_with, drawn_as_pole, first_fold, invisible_squares, marked, pole_squares, pole_through,
   read_board, red_squares, second_fold, squares_where, two_fold_level,
 }
+import ./level { Level }
 import ./pole { Pole }
 
 fn render(edit session: ui.Session, edit app: App) -> tui.Frame {
@@ -581,4 +582,99 @@ test "a packing without hints beats a shorter one with them" {
 test "a best belongs to its level, and outlasts undo, restart and leaving" {
   expect best_after("d\td{each("uu", "r", "uunp", "uurrnnpp")}") == "2"
   expect best_after("d\tdn") is none
+}
+
+const up_key = "\x1b[A"
+const down_key = "\x1b[B"
+
+// Returns the list's rows, with one space between their words.
+fn listed(frame: tui.Frame) -> List<Text> {
+  frame.text()
+    .lines()
+    .filter(line => line.contains("  the "))
+    .map(line => line.words().list().join(" "))
+}
+
+fn chosen_row(frame: tui.Frame) -> Text? {
+  copy listed(frame).first_where(row => row.starts_with(">"))
+}
+
+test "l opens the list, with each level's best and the moves of a game under way" {
+  expect screen_after("").contains("h l   hint, level list")
+  var app = App.new(level.generate(1)), session = ui.Session.new((80, 24))
+  _ = press(edit session, edit app, "d\td\rha")
+  app.open_level(40)
+  list = press(edit session, edit app, "l")
+  expect list.text().contains("with a best: 1\n") and list.text().contains("known route: 1\n")
+  expect listed(list).size == 13 and not list.text().contains("▒")
+  expect listed(list)[..2] == ["1 the backyard 2 2 -", "2 the meadow 3 - 1"]
+  expect listed(list)[11..] == ["12 the wilderness 12 - -", "> 40 the wilderness 12 - -"]
+  expect press(edit session, edit app, "{down_key}drn").runs() == list.runs()
+
+  screen = press(edit session, edit app, "{up_key.repeat(11)}\r").text()
+  expect screen.contains("Level 2, the meadow") and screen.contains("Moves        1 hinted")
+  expect listed(press(edit session, edit app, "L")).last() == "12 the wilderness 12 - -"
+}
+
+test "a later level is listed for its moves, its kept attempt or its best, but not for a hint" {
+  var app = App.new(level.generate(1))
+  for (number, swings) in [(30, 1), (20, 12), (25, 0), (13, 1)] {
+    app.open_level(number)
+    app.ask_for_hint()
+    for step in 0..swings {
+      app.ask_for_hint()
+      app.swing(app.game.level.route[step].turn)
+    }
+
+    if number == 13 { app.restart() }
+    if number == 20 {
+      for _ in 0..12 { app.undo() }
+    }
+  }
+
+  app.open_level(1)
+  var session = ui.Session.new((80, 24))
+  expect listed(press(edit session, edit app, "l"))[12..]
+    == ["13 the wilderness 12 - -", "20 the wilderness 12 12 hinted -", "30 the wilderness 12 - 1"]
+}
+
+test "Up and Down stop at the ends of the list" {
+  expect chosen_row(frame_after("l{up_key}{up_key}{down_key}")) == "> 2 the meadow 3 - -"
+  expect chosen_row(frame_after("l{down_key.repeat(14)}{up_key}")) == "> 11 the thicket 10 - -"
+}
+
+test "going back from the list changes nothing, not even the held side or a refusal" {
+  before = each("d\t ", "a", "h", "d\td", "dr")
+  back = each("l", "\x1b", "{up_key}\r")
+  expect settled("{before}l{down_key}{back}").runs() == settled(before).runs()
+}
+
+test "only the list's own keys do anything there" {
+  var app = App.new(level.generate(2)), session = ui.Session.new((80, 24))
+  list = press(edit session, edit app, "hal")
+  others = ["\t", "\x1b[Z", "\x7f", "\x1b[C", "\x1b[D", "\x1b[H", "\x1b[F", "\x1b[5~", "\x1b[6~"]
+  for key in others {
+    expect press(edit session, edit app, key).runs() == list.runs()
+  }
+
+  expect press(edit session, edit app, "abcdefghijkmnoprstuvwxyz ADURHNP").runs() == list.runs()
+  expect app.game.moves.size == 1 and app.grip == app.game.level.route[0].grip()
+  expect not session.has_quit()
+  _ = press(edit session, edit app, "q")
+  expect session.has_quit()
+}
+
+test "the list works in 54 by 17, even from a level that doesn't fit" {
+  expect frame_after("n", size: (54, 17)).text().contains("l lists the levels.")
+  list = frame_after("nl", size: (54, 17))
+  expect listed(list).size == 12 and chosen_row(list) == "> 2 the meadow 3 - -"
+  expect list.text().contains("q quit") and not list.text().contains("…")
+  expect frame_after("nl{up_key}\r", size: (54, 17)).text().contains("Level 1, the backyard")
+  expect frame_after("l", size: each((53, 17), (54, 16))).text().contains("window of 54 by 17")
+}
+
+test "no level needs a larger window than before there was a list" {
+  (number, columns, rows) = each((1, 54, 17), (2, 58, 18), (4, 62, 18), (12, 78, 24))
+  screen = frame_after("", level.generate(number), (columns, rows)).text()
+  expect screen.contains("level list") and screen.contains("quit") and not screen.contains("…")
 }
