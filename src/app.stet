@@ -6,6 +6,7 @@ import ./grid { Square, Turn }
 import ./level { Level }
 import ./level_list { Row }
 import ./pole { Side }
+import ./save { Save, SavedAttempt, SavedLevel }
 
 // A swing is shown in this many steps. It has already been made, so no key has to wait for them.
 pub const swing_steps = 6
@@ -368,4 +369,38 @@ pub fn App.open_chosen(edit self) {
   claim @game.level.number == old @chosen and @has_same_progress_as(old self)
 
   @open_level(@chosen.take() else panic("the list isn't open"))
+}
+
+pub fn App.saved(self) -> Save {
+  var levels = Map<level.Number, SavedLevel>()
+  for number, left in @set_aside { levels[number] = left.saved() }
+  levels[@game.level.number] = @progress().saved()
+  Save { current: @game.level.number, grip: @grip, levels }
+}
+
+fn Progress.saved(self) -> SavedLevel {
+  kept = @kept.map(attempt => SavedAttempt { game: attempt.game.saved(), grip: attempt.grip })
+  SavedLevel { game: @game.saved(), kept, best: @best }
+}
+
+// Returns none if the save has something that the rules don't allow.
+pub fn App.resume(saved: Save) -> App? {
+  var set_aside = Map<level.Number, Frozen<Progress>>()
+  for number, each in saved.levels {
+    set_aside[number] = Frozen.of(try Progress.resume(level.generate(number), each))
+  }
+
+  Progress { game, kept, best } = (try set_aside.swap_remove(saved.current)).into_owned()
+  if not game.camp.has_hinge(saved.grip.swing(:clockwise)) { return none }
+  App { game, grip: saved.grip, kept, best, set_aside }
+}
+
+fn Progress.resume(level: Level, saved: SavedLevel) -> Progress? {
+  game = try Game.resume(level, saved.game)
+  kept = saved.kept else return Progress { game, best: saved.best }
+
+  dropped = try Game.resume(level, kept.game)
+  if dropped.moves.is_empty() or not game.moves.is_empty() { return none }
+  if not dropped.camp.has_hinge(kept.grip.swing(:clockwise)) { return none }
+  Progress { game, kept: Attempt { game: Frozen.of(dropped), grip: kept.grip }, best: saved.best }
 }

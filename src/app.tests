@@ -1,5 +1,6 @@
 import ./helpers { at, camp_with, first_fold, pole_through, second_fold, two_fold_level }
 import ./pole { Pole }
+import ./save
 
 test "the arrows pick the next hinge that way, and stop at the last" {
   var app = App.new(two_fold_level())
@@ -103,17 +104,36 @@ test "undo and restart clear a refusal" {
   expect app.news is :nothing and app.game.moves.is_empty()
 }
 
-type Action = fold | swing(Turn) | pick | switch_side | hint | undo | restart | other_level
+type Action = fold | swing(Turn) | pick | switch_side | hint | undo | restart | other_level | resume
 
-// One level's history in a plain form: how the poles lay after each move, and what r last dropped.
-data History { positions: List<List<Pole>>, dropped: (List<List<Pole>>, Grip)? = none }
+// One level's history in a plain form: how the poles lay after each move, what r last dropped, and
+// every packing that was made.
+data History {
+  positions: List<List<Pole>>,
+  is_hinted: Bool = false,
+  dropped: (List<List<Pole>>, Grip, Bool)? = none,
+  packings: List<Best> = [],
+}
 
-test "restarts and undos on two levels agree with a plain history of each" (actions: List<Action>) {
+fn History.best(self) -> Best? {
+  unhinted = @packings.filter(packing => not packing.is_hinted)
+  unhinted.min_by(packing => packing.moves) else @packings.min_by(packing => packing.moves)
+}
+
+fn after_quitting(app: App) -> App {
+  App.resume(save.decode(save.encode(app.saved())) else panic("it's damaged"))
+    else panic("it was refused")
+}
+
+test "play on two levels, with quits between, agrees with a plain history of each" (
+  actions: List<Action>,
+) {
   set_time_limit(120s)
   var app = App.new(level.generate(1)), current = 0
   var histories = [1, 2].map(number => History { positions: [level.generate(number).start.poles] })
   for action in actions {
     edit history = histories[current]
+    if action is :fold | :hint and not app.game.camp.is_packed() { history.is_hinted = true }
     match action {
       :fold => {
         app.ask_for_hint()
@@ -125,8 +145,8 @@ test "restarts and undos on two levels agree with a plain history of each" (acti
       :hint => app.ask_for_hint()
       :undo => {
         app.undo()
-        if history.dropped.take() is some((positions, grip)) {
-          history.positions = positions
+        if history.dropped.take() is some((positions, grip, is_hinted)) {
+          (history.positions, history.is_hinted) = (positions, is_hinted)
           expect app.grip == grip and app.news is :nothing
         } else if history.positions.size > 1 {
           _ = history.positions.pop()
@@ -135,7 +155,11 @@ test "restarts and undos on two levels agree with a plain history of each" (acti
         }
       }
       :restart => {
-        if history.positions.size > 1 { history.dropped = (history.positions, app.grip) }
+        if history.positions.size > 1 {
+          history.dropped = (history.positions, app.grip, history.is_hinted)
+        }
+
+        history.is_hinted = false
         history.positions.truncate(1)
         app.restart()
       }
@@ -143,16 +167,25 @@ test "restarts and undos on two levels agree with a plain history of each" (acti
         app.change_level(if current == 0 { 1 } else { -1 })
         current = 1 - current
       }
+      :resume => {
+        held = app.grip
+        app = after_quitting(app)
+        expect app.grip == held
+      }
     }
 
     edit now = histories[current]
     if action is :fold | :swing(_) and now.positions.last() != app.game.camp.poles {
       now.positions.push(app.game.camp.poles)
       now.dropped = none
+      if app.game.camp.is_packed() {
+        now.packings.push(Best { moves: now.positions.size - 1, is_hinted: now.is_hinted })
+      }
     }
 
     expect app.game.moves.map(move => move.before.poles) + [app.game.camp.poles] == now.positions
     expect (app.kept is none) == (now.dropped is none)
+    expect app.game.is_hinted == now.is_hinted and app.best == now.best()
   }
 }
 
@@ -167,4 +200,25 @@ test "any level opens as it was left, and opening the present one changes nothin
   expect app.game.level.number == 40 and app.game.moves.is_empty()
   app.open_level(1)
   expect app.game.moves.size == 1
+}
+
+test "a save with something that the rules don't allow isn't resumed" {
+  var app = App.new(level.generate(1))
+  app.swing(:clockwise)
+  (good, swing) = (app.saved(), app.game.moves[0].swing)
+  played = good.levels[1].game
+  fresh = save.SavedGame { ..played, swings: [] }
+  nowhere = Grip { ..app.grip, hinge: 99 }
+  (game, kept) = each<(save.SavedGame, SavedAttempt?)>(
+    (save.SavedGame { ..played, swings: [swing.reversed()] }, none),
+    (save.SavedGame { ..played, swings: [Swing { ..swing, pole: 1 }] }, none),
+    (played, SavedAttempt { game: played, grip: app.grip }),
+    (fresh, SavedAttempt { game: fresh, grip: app.grip }),
+    (fresh, SavedAttempt { game: played, grip: nowhere }),
+  )
+  bad = SavedLevel { game, kept, best: none }
+  expect App.resume(Save { ..good, levels: Map.of_pairs([(1, bad)]) }) is none
+  expect App.resume(Save { ..good, grip: nowhere }) is none
+  expect App.resume(Save { ..good, current: 2 }) is none
+  expect App.resume(good) is not none
 }

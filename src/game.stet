@@ -1,6 +1,7 @@
 // One attempt at a level: the swings made so far, and how they compare with the known route.
 import ./camp { Blocked, Camp, Swing }
 import ./level { Level }
+import ./save { SavedGame }
 
 // A swing that was made, and the camp as it was before. The screen copies the whole game at each
 // key, so old camps are shared.
@@ -43,6 +44,23 @@ pub fn Game.new(take level: Level) -> Game {
   claim identical(result.level, level) and result.moves.is_empty() and not result.is_hinted
 
   Game { camp: level.start, level }
+}
+
+pub fn Game.saved(self) -> SavedGame {
+  SavedGame { swings: @moves.map(move => move.swing), is_hinted: @is_hinted }
+}
+
+// Plays a saved game again by the usual rules. Returns none if one of its swings can't be made.
+pub fn Game.resume(level: Level, saved: SavedGame) -> Game? {
+  var game = Game { level, camp: level.start, is_hinted: saved.is_hinted }
+  for swing in saved.swings {
+    if not game.camp.has_hinge(swing) { return none }
+
+    // allow(slow-guard): a pole has only a few hinges.
+    game.swing(swing) catch _ { return none }
+  }
+
+  game
 }
 
 pub fn Game.swing(edit self, swing: Swing) {
