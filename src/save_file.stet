@@ -1,0 +1,95 @@
+// The file that holds the save, and the lock that keeps other copies of the program off it.
+import file_changes { Snapshot }
+import file_details
+import io
+import ./app { App }
+import ./save { Save }
+
+// A copy whose terminal was just closed may still be saving.
+const lock_wait = 500ms
+
+pub data Place { folder: Path, file: Path }
+
+// Why the save can't be read or written, in words for the player.
+pub data Trouble { message: Text }
+
+pub type SaveFile {
+  // This is none if there's no home folder to keep a save in.
+  place: Place?,
+  lock: io.Lock? = none,
+  // What the file last held, and what was last written to it. A write that fails may leave either.
+  seen: List<u8> = [],
+  written: List<u8> = [],
+}
+
+// Takes the save for this copy of the program, and returns it with the game that it holds, if any.
+pub fn open(take place: Place?) -> (SaveFile, App?) {
+  claim Snapshot.replace_if_unchanged never called
+
+  found = place else return (SaveFile { place }, none)
+
+  // Where no lock can be made, no save can be written. Play goes on, and each write tries again.
+  lock: io.Lock? = take_lock(found) catch e {
+    if e.reason is :busy {
+      fail Trouble { message: "another copy is playing on {found.file}" }
+    }
+
+    none
+  }
+
+  snapshot = read(found.file) catch e {
+    fail Trouble { message: "the save is unreadable: {e.unquoted()}" }
+  }
+
+  seen = snapshot.bytes else []
+  if seen.is_empty() { return (SaveFile { place, lock }, none) }
+
+  app = resumed(seen) else fail Trouble { message: "the save is damaged: {found.file}" }
+  (SaveFile { place, lock, seen }, app)
+}
+
+fn resumed(contents: [u8]) -> App? { App.resume(try save.decode(contents)) }
+
+// The lock is a file of its own, since each write puts a new file at the save's name. It's beside
+// the save itself, so that a link to the save leads to the same lock.
+fn take_lock(place: Place) -> io.Lock {
+  _ = is_there(place.file)
+  io.make_folders(place.folder)
+  io.lock("{file_details.resolve_link(place.file)}.lock", lock_wait)
+}
+
+fn read(path: Path) -> Snapshot {
+  if is_there(path) { file_changes.snapshot(path) } else { Snapshot { bytes: none } }
+}
+
+// Fails for a folder, and for a pipe or a device, whose reading might never end.
+fn is_there(path: Path) -> Bool {
+  stat = io.stat(path) else return false
+  if stat.kind is not :file { fail io.error(path, :not_file) }
+  true
+}
+
+// Replaces the whole file, or else leaves it as it was.
+pub fn SaveFile.write(edit self, saved: Save) {
+  // Only what this copy has resumed from or written itself is ever replaced.
+  claim before Snapshot.replace_if_unchanged(snapshot, _, _, _) {
+    if snapshot.bytes is some(found) {
+      found.is_empty() or found == old @seen or found == old @written
+    }
+  }
+
+  place = @place else fail Trouble { message: "neither XDG_STATE_HOME nor HOME is set" }
+  {
+    if @lock is none { @lock = take_lock(place) }
+    snapshot = read(place.file)
+    if snapshot.bytes is some(found) and not found.is_empty() {
+      if found != @seen and found != @written { fail io.error(place.file, :changed) }
+      @seen = found
+    }
+
+    @written = save.encode(saved)
+    snapshot.replace_if_unchanged(place.file, @written)
+  } catch e {
+    fail Trouble { message: "{place.file}: {e.reason}" }
+  }
+}
