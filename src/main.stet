@@ -4,18 +4,22 @@
 import cli
 import io
 import screen_io { ScreenIo }
+import settings
+import system
 import terminal
 import extra/term_ui as ui
 import ./app { App }
 import ./level
+import ./save_file { Place, Trouble }
 import ./view
 
 // Fold the tent poles back into their bag.
 data Options {
-  level: level.Number = 1,  // start at level N
+  level: level.Number?,  // open level N, and not the one that you were on
+  save: cli.File?,       // keep your games and bests in FILE
 }
 
-Options is cli.Cli { level as "-l --level N" }
+Options is cli.Cli { level as "-l --level N", save as "--save FILE" }
 
 // How long the program has to finish after a signal such as SIGTERM.
 const time_to_stop = 5s
@@ -34,12 +38,30 @@ fn run_on_screen(edit app: App) -> ui.Ending {
   ending
 }
 
-fn main() -> u8 {
+fn place_of_save(chosen: cli.File?) -> Place? {
+  if chosen is some(file) {
+    return Place { folder: "{file.setting().parent_folder()}", file: file.path() }
+  }
+
+  folder =
+    try (settings.path("XDG_STATE_HOME/tentbag") else settings.path("HOME/.local/state/tentbag"))
+  Place { folder, file: "{folder}/save" }
+}
+
+fn complain(message: Str) -> u8 { io.report(1, "tentbag: {system.unquoted_line(message)}") }
+
+pub fn main() -> u8 {
   options = cli.read<Options>("tentbag") catch e { return cli.report(e) }
-  var app = App.new(level.generate(options.level))
+  place = place_of_save(options.save) catch e { return complain("{e}") }
+  var (file, resumed) = save_file.open(place) catch e { return complain(e.message) }
+  var app = resumed else App.new(level.generate(1))
+  if options.level is some(number) { app.open_level(number) }
+
   ending = run_on_screen(edit app) catch e {
     return io.report(1, "tentbag: can't use the terminal: {e}")
   }
+
+  file.write(app.saved()) catch e { return complain("your game isn't saved: {e.message}") }
 
   match ending {
     :quit => 0

@@ -1,9 +1,11 @@
-// These tests run the real main on a fake terminal. Time is simulated, so waiting takes no time.
+// These tests run the real main on a fake terminal and a fake disk. Time is simulated, so waiting
+// takes no time.
 import sockets { FakeSignals }
-import system { FakeEnv, FakeLog, FakeStdin, FakeStdout }
+import system { FakeDisk, FakeEnv, FakeLog, FakeStdin, FakeStdout }
 import unix { FakeTerminal }
 
-with Env = FakeEnv.new(),
+with Env = FakeEnv { arguments: ["--save", "save"] },
+  Fs, Disk, FileInfo, FileControl = FakeDisk.new(),
   Log = FakeLog.new(),
   Signals = FakeSignals.new(),
   Stdin = FakeStdin { input: [], stays_open: true },
@@ -36,7 +38,8 @@ test "it says so if there's no terminal" {
   expect main() == 1 and Log.lines.any(line => line.contains("can't use the terminal"))
 }
 
-test "--level says where to start" with Env = FakeEnv { arguments: ["--level", "7"] } {
+test "--level says where to start"
+    with Env = FakeEnv { arguments: ["--level", "7", "--save", "save"] } {
   run_as_written()
   Stdin.after(1s, "q")
   expect main() == 0 and Stdout.out.contains("hillside")

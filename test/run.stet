@@ -1,5 +1,6 @@
 // Plays the built program, PROGRAM, on a terminal of its own, and checks what it draws.
 import exec
+import io
 import net
 import settings
 import tasks
@@ -38,9 +39,15 @@ fn hinted_key(terminal: net.Conn, edit screen: tui.Pane) -> Text {
   if screen.frame(0).text().contains("counterclockwise.") { "a" } else { "d" }
 }
 
-// Starts the program in a window of this size, plays it, and expects it to end by the last key.
-fn in_window<E>(columns: u16, rows: u16, play_game: fn(net.Conn, edit tui.Pane) fails E) {
-  program = settings.program("PROGRAM") else panic("PROGRAM isn't set")
+// Starts the program in a window of this size, on this save, plays it, and expects
+// it to end by the last key.
+fn in_window<E>(
+  save: Path,
+  columns: u16,
+  rows: u16,
+  play_game: fn(net.Conn, edit tui.Pane) fails E,
+) {
+  program = settings.text("PROGRAM") else panic("PROGRAM isn't set")
   options = exec.Start {
     input: :terminal,
     output: :terminal,
@@ -49,7 +56,8 @@ fn in_window<E>(columns: u16, rows: u16, play_game: fn(net.Conn, edit tui.Pane) 
     input_permit: exec.any_input(),
   }
 
-  :started(child) = exec.start(program, options) else panic("it didn't start")
+  :started(child) = exec.start("{program} --save {exec.any_argument(save.display())}", options)
+    else panic("it didn't start")
   terminal = Exec.stream(child, :input) else panic("it has no terminal")
   var screen = tui.Pane.new(columns, rows, 0)
   wait_for(terminal, edit screen, "Level 1, the backyard")
@@ -60,8 +68,10 @@ fn in_window<E>(columns: u16, rows: u16, play_game: fn(net.Conn, edit tui.Pane) 
   if not exec.wait_for_end(child) is :exited(0) { panic("it didn't end cleanly") }
 }
 
-fn main() {
-  in_window(80, 24, (terminal, edit screen) => {
+fn main() { io.with_temp_folder(folder => play_games(folder)) }
+
+fn play_games(folder: Path) {
+  in_window("{folder}/largest", 80, 24, (terminal, edit screen) => {
     play(terminal, edit screen, "a", "No room: that swing would hit a tree.")
     play(terminal, edit screen, "d\td", "Packed in 2 moves, the same as the known route.")
     play(terminal, edit screen, "\r", "Level 2, the meadow")
@@ -71,7 +81,7 @@ fn main() {
   })
 
   // This is level 1's smallest window, and Caps Lock is on.
-  in_window(54, 17, (terminal, edit screen) => {
+  in_window("{folder}/smallest", 54, 17, (terminal, edit screen) => {
     for round in 1..=100 {
       play(terminal, edit screen, "DA".repeat(50), "Moves        {(100 * round).with_commas()}")
     }

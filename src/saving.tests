@@ -1,0 +1,123 @@
+// These tests start the real main again and again on a simulated machine, which keeps its disk.
+import extra/tui
+import server/scenarios { HostProcess, becomes_true, read_file_bytes, start_command, write_file }
+import ./main
+
+with scenarios
+
+const usual_save = "home/.local/state/tentbag/save"
+
+fn at_home(scene: fn()) {
+  scenarios.run(main.main, autostart: false, settings: ["HOME=home"], scene)
+}
+
+fn screen(player: HostProcess) -> Text {
+  var pane = tui.Pane.new(80, 24, 0)
+  _ = pane.push(player.terminal_output().bytes)
+  pane.frame(0).text()
+}
+
+// Types the keys, and waits for the screen to show the text.
+fn press(player: HostProcess, keys: Str, expected: Str) {
+  player.type_text(keys)
+  expect becomes_true(1s, () => screen(player).contains(expected))
+}
+
+fn begin(expected: Str, arguments: Str = "") -> HostProcess {
+  player = start_command(arguments, has_terminal: true)
+  press(player, "", expected)
+  player
+}
+
+fn quit_after(player: HostProcess, keys: Str) {
+  player.type_text("{keys}q")
+  expect player.wait_for_exit(1s) == 0
+}
+
+// Starts the program, and expects it to exit with 1 and say this.
+fn expect_refusal(message: Str) {
+  player = start_command("", has_terminal: true)
+  expect player.wait_for_exit(2s) == 1 and player.terminal_output().contains(message)
+}
+
+test "a start resumes with the hinge that was held, and undo goes back through it" {
+  at_home(() => {
+    quit_after(begin("Moves        0"), "d\t")
+
+    second = begin("Moves        1\n")
+    expect not screen(second).contains("Best")
+    press(second, "d", "Packed in 2 moves, the same")
+    expect screen(second).contains("Best         2\n")
+    second.type_text("uu\x03")
+    expect second.wait_for_exit(1s) == 130
+
+    third = begin("Moves        0\n")
+    expect screen(third).contains("Best         2\n") and screen(third).contains("╞═════●━●━━━━━┥")
+  })
+}
+
+test "a kept attempt and its hinted mark outlast a quit on another level" {
+  at_home(() => {
+    quit_after(begin("Level 1"), "hdrn")
+
+    player = begin("Level 2, the meadow")
+    press(player, "p", "u brings your attempt back")
+    expect screen(player).contains("Moves        0\n")
+    press(player, "u", "Moves        1 hinted")
+    press(player, "\td", "Packed in 2 moves with hints")
+  })
+}
+
+test "--level opens a level as it was left, and the list has the saved ones" {
+  at_home(() => {
+    quit_after(begin("Level 1"), "d\td\rha")
+
+    player = begin("Level 40", "--level 40")
+    press(player, "l", "> 40 ")
+    words = screen(player).words().list().join(" ")
+    expect words.contains("with a best: 1 Unhinted and no longer than the known route: 1 ")
+    expect words.contains(" 1 the backyard 2 2 - 2 the meadow 3 - 1 3 the orchard")
+    quit_after(player, "")
+
+    quit_after(begin("Level 40"), "")
+    quit_after(begin("Moves        1 hinted", "--level 2"), "puud\t")
+    press(begin("Moves        1\n", "--level 1"), "d", "Packed in 2 moves")
+  })
+}
+
+test "--save comes before XDG_STATE_HOME, and that before HOME" {
+  (arguments, path) = each(
+    ("", usual_save),
+    ("XDG_STATE_HOME=", usual_save),
+    ("XDG_STATE_HOME=state", "state/tentbag/save"),
+    ("XDG_STATE_HOME=state --save new/mine", "new/mine"),
+  )
+  at_home(() => {
+    quit_after(begin("Level 1", arguments), "d")
+    for other in [usual_save, "state/tentbag/save", "new/mine"] {
+      expect (read_file_bytes(other) is not none) == (other == path)
+    }
+  })
+}
+
+test "a damaged save is named, and left byte for byte as it was" {
+  at_home(() => {
+    quit_after(begin("Level 1"), "d\td\rha")
+    good = read_file_bytes(usual_save) else panic("nothing was saved")
+    var altered = copy good
+    altered[good.size / 2] ^= 1
+    for damaged in [copy "hello".bytes, copy good[..good.size / 2], altered] {
+      write_file(usual_save, damaged)
+      expect_refusal("the save is damaged: {usual_save}")
+      expect read_file_bytes(usual_save) == damaged
+    }
+  })
+}
+
+test "a second copy can't play on the same save, but can on another" {
+  at_home(() => {
+    press(begin("Level 1"), "d", "Moves        1")
+    expect_refusal("another copy is playing on {usual_save}")
+    quit_after(begin("Moves        0", "--save other"), "")
+  })
+}
