@@ -6,11 +6,13 @@ import io
 import screen_io { ScreenIo }
 import settings
 import system
+import tasks
 import terminal
 import extra/term_ui as ui
 import ./app { App }
+import ./autosave { Autosave, Outbox }
 import ./level
-import ./save_file { Place, Trouble }
+import ./save_file { Place, SaveFile, Trouble }
 import ./view
 
 // Fold the tent poles back into their bag.
@@ -24,17 +26,38 @@ Options is cli.Cli { level as "-l --level N", save as "--save FILE" }
 // How long the program has to finish after a signal such as SIGTERM.
 const time_to_stop = 5s
 
-// Takes over the terminal, runs the view until it ends, and then puts the terminal back.
-fn run_on_screen(edit app: App) -> ui.Ending {
-  options = ui.Options { uses_mouse: false }
-  (ending, received) = terminal.full_screen(time_to_stop, screen => with ScreenIo = screen.io() {
-    ui.run(edit app, options, (edit draft, edit provider) => with ui.View = edit provider {
-      view.show(edit draft)
-    })
+// Takes over the terminal, runs the view until it ends, and then puts the terminal back. Returns
+// how it ended, and why the game isn't saved, if it isn't.
+fn run_on_screen(app: App, edit file: SaveFile) -> (ui.Ending, Trouble?) {
+  var trouble: Trouble? = none
+
+  // The last write is made in here too, where a second Ctrl-C can't cut it short.
+  (ending, received) = terminal.full_screen(time_to_stop, screen => {
+    tasks.all(
+      () => { trouble = autosave.keep_saving(edit file) },
+      () => with ScreenIo = screen.io() { play(app) },
+    ).1
   })
 
   // If a signal stopped the program, it exits by that signal once main has returned.
   if received is some(signal) { Signals.exit_with_signal(signal) }
+  (ending, trouble)
+}
+
+fn play(take app: App) -> ui.Ending {
+  options = ui.Options { uses_mouse: false, redraw_on: autosave.status_changed }
+  ending = ui.run(edit app, options, (edit draft, edit provider) => with ui.View = edit provider {
+    // Ctrl-Z stops the saving too, and the program may be killed before it goes on.
+    ui.intercept_keys(event => {
+      if event is :key(:char('z'), :ctrl) { autosave.catch_up() }
+      false
+    })
+
+    view.show(edit draft, is_unsaved: Autosave.is_failing())
+    Autosave.offer(draft.saved())
+  })
+
+  Autosave.close()
   ending
 }
 
@@ -54,14 +77,15 @@ pub fn main() -> u8 {
   options = cli.read<Options>("tentbag") catch e { return cli.report(e) }
   place = place_of_save(options.save) catch e { return complain("{e}") }
   var (file, resumed) = save_file.open(place) catch e { return complain(e.message) }
+  outbox = Outbox.new(resumed?.saved())
   var app = resumed else App.new(level.generate(1))
   if options.level is some(number) { app.open_level(number) }
 
-  ending = run_on_screen(edit app) catch e {
+  (ending, trouble) = with Autosave = take outbox { run_on_screen(app, edit file) } catch e {
     return io.report(1, "tentbag: can't use the terminal: {e}")
   }
 
-  file.write(app.saved()) catch e { return complain("your game isn't saved: {e.message}") }
+  if trouble is some(why) { return complain("your game isn't saved: {why.message}") }
 
   match ending {
     :quit => 0

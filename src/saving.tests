@@ -1,7 +1,11 @@
 // These tests start the real main again and again on a simulated machine, which keeps its disk.
 import extra/tui
-import server/scenarios { HostProcess, becomes_true, read_file_bytes, start_command, write_file }
+import server/scenarios {
+  HostProcess, becomes_true, consistently, power_loss, read_file_bytes, set_disk_fault,
+  start_command, wait, write_file,
+}
 import ./main
+import ./save
 
 with scenarios
 
@@ -119,5 +123,107 @@ test "a second copy can't play on the same save, but can on another" {
     press(begin("Level 1"), "d", "Moves        1")
     expect_refusal("another copy is playing on {usual_save}")
     quit_after(begin("Moves        0", "--save other"), "")
+  })
+}
+
+test "a kill or a power cut loses no key that's two seconds old" {
+  at_home(() => {
+    first = begin("Level 1")
+    press(first, "d", "Moves        1")
+    wait(2s)
+    if each(true, false) { first.signal(:kill) } else { power_loss() }
+    _ = first.wait_for_exit(1s)
+    press(begin("Moves        1"), "\td", "Packed in 2 moves")
+  })
+}
+
+test "keys that never pause are saved too, even on a slow disk" {
+  at_home(() => {
+    player = begin("Level 1")
+    set_disk_fault(:slow(300ms))
+    for count in 1..=40 {
+      player.type_text(if count % 2 == 1 { "d" } else { "a" })
+      wait(100ms)
+    }
+
+    player.signal(:kill)
+    _ = player.wait_for_exit(1s)
+    set_disk_fault(:ok)
+    expect saved_moves() >= 20
+  })
+}
+
+fn saved_moves() -> Int {
+  saved = save.decode(read_file_bytes(usual_save) else panic("no save")) else panic("it's damaged")
+  saved.levels[1].game.swings.size
+}
+
+test "closing the terminal, or a signal, straight after a key loses nothing" {
+  at_home(() => {
+    player = begin("Level 1")
+    player.type_text("dad")
+    wait(1ms)
+    match each("hang up", "term", "end input") {
+      "hang up" => player.signal(:hup)
+      "term" => player.signal(:term)
+      else => player.close_input()
+    }
+
+    expect player.wait_for_exit(1s) is not none and saved_moves() == 3
+  })
+}
+
+test "whatever fails during play, the save opens, with the best that it had" {
+  set_time_limit(120s)
+  at_home(() => {
+    quit_after(begin("Level 1"), "d\td")
+    simulate(() => {
+      player = start_command("", has_terminal: true)
+      for keys in ["r", "d", "q"] {
+        player.type_text(keys)
+        wait(1s)
+      }
+
+      _ = player.wait_for_exit(1m)
+    })
+
+    expect screen(begin("Level 1")).contains("Best         2\n")
+  })
+}
+
+test "while writes fail, play goes on and says so, and then all of it is saved" {
+  at_home(() => {
+    quit_after(begin("Level 1"), "")
+    player = begin("Level 1")
+    set_disk_fault(each(:full, :error), checks_next_run: false)
+    press(player, "d", "Not saved")
+    expect screen(player).contains("Moves        1")
+    expect consistently(3s, () => screen(player).contains("Not saved"))
+
+    set_disk_fault(:ok)
+    press(player, "a", "Moves        2")
+    expect becomes_true(1s, () => not screen(player).contains("Not saved"))
+    expect saved_moves() == 2
+    quit_after(player, "")
+  })
+}
+
+test "quitting unsaved says why and exits with 1, and the old save stays" {
+  at_home(() => {
+    quit_after(begin("Level 1"), "d")
+    player = begin("Level 1")
+    set_disk_fault(:full)
+    player.type_text("a{each("q", "\x03")}")
+    expect player.wait_for_exit(1s) == 1
+    expect player.terminal_output().contains("your game isn't saved: {usual_save}: ")
+    expect saved_moves() == 1
+  })
+}
+
+test "looking at a save changes nothing, so it needs no write" {
+  at_home(() => {
+    quit_after(begin("Level 1"), "d")
+    set_disk_fault(:full, optional: true)
+    quit_after(begin("Moves        1"), "ll")
   })
 }

@@ -35,17 +35,20 @@ const key_list: List<(Str, Str)> = [
 ]
 
 // This runs again after every key or timer, so change the state only inside a handler.
-pub fn show(edit app: App) {
+pub fn show(edit app: App, is_unsaved: Bool = false) {
   if is_letter_pressed('q') { ui.quit() }
   if app.news is :swinging(_) and ui.every("swing", step_time) { app.advance_swing() }
-  if app.chosen is none { show_level(edit app) } else { show_list(edit app) }
+
+  warning = if is_unsaved { "Not saved" } else { "" }
+  if app.chosen is none { show_level(edit app, warning) } else { show_list(edit app, warning) }
 }
 
-fn show_list(edit app: App) {
+fn show_list(edit app: App, warning: Str) {
   if is_letter_pressed('l') or ui.is_pressed(:escape) { return app.close_list() }
 
   ui.with_size((columns, rows) => {
     if columns < list_width or rows < list_height {
+      if not warning.is_empty() { ui.label(warning, style: bad) }
       return ui.text(
         "This needs a window of {list_width} by {list_height}.\nl goes back, and q quits."
       )
@@ -59,14 +62,14 @@ fn show_list(edit app: App) {
     chosen = listed.find_where(row => row.number == app.chosen) else panic("nothing is chosen")
     ui.column(height: :fill, padding: ((columns - list_width) / 2, 0), () => {
       ui.text(level_list.heading(listed), style: bold)
-      ui.label("")
+      ui.label(warning, style: bad)
       ui.canvas((edit frame) => level_list.draw(edit frame, listed, chosen))
       ui.label("↑↓ choose   Enter open   l or Esc back   q quit")
     })
   })
 }
 
-fn show_level(edit app: App) {
+fn show_level(edit app: App, warning: Str) {
   // These work even if the campsite doesn't fit the window, so that nobody is stuck on one.
   if is_letter_pressed('n') { app.change_level(1) }
   if is_letter_pressed('p') { app.change_level(-1) }
@@ -77,6 +80,7 @@ fn show_level(edit app: App) {
     middle_height = max(board_height, count_rows + key_list.size)
     (width, height) = (board_width + 2 + sidebar_width, middle_height + 3 + message_rows)
     if columns < width or rows < height {
+      if not warning.is_empty() { ui.label(warning, style: bad) }
       return ui.text(
         "This needs a window of {width} by {height}.\np goes back a level, and q quits.\nl lists the levels."
       )
@@ -86,8 +90,9 @@ fn show_level(edit app: App) {
     (left, top) = ((columns - width) / 2, (rows - height) / 2)
     ui.column(height: :fixed(top), () => {})
     ui.column(gap: 1, () => {
-      ui.column(gap: 1, padding: (left, 0), () => {
+      ui.column(padding: (left, 0), () => {
         title(app.game.level.number)
+        ui.label(warning, style: bad)
         ui.row(height: :fixed(middle_height), gap: 2, () => {
           ui.canvas(width: :fixed(board_width), (edit frame) => draw_board(edit frame, app))
           ui.column(width: :fixed(sidebar_width), () => sidebar(app.game, app.best))

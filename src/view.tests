@@ -678,3 +678,14 @@ test "no level needs a larger window than before there was a list" {
   screen = frame_after("", level.generate(number), (columns, rows)).text()
   expect screen.contains("level list") and screen.contains("quit") and not screen.contains("…")
 }
+
+test "every screen has room to say Not saved, and loses nothing else to it" {
+  (keys, size) = (each("", "a", "hdhd", "l", "n"), each((80, 24), (54, 17), (40, 10)))
+  var app = App.new(level.generate(1)), session = ui.Session.new(size)
+  usual = words_on(press(edit session, edit app, keys))
+  warned = words_on(session.render((edit provider) => with ui.View = edit provider {
+    show(edit app, is_unsaved: true)
+  }))
+
+  expect warned != usual and warned.replace("Not saved ", "") == usual
+}
