@@ -1,4 +1,5 @@
 // The file that holds the save, and the lock that keeps other copies of the program off it.
+import crc
 import file_changes { Snapshot }
 import file_details
 import io
@@ -17,10 +18,11 @@ pub type SaveFile {
   // This is none if there's no home folder to keep a save in.
   place: Place?,
   lock: io.Lock? = none,
-  // What the file last held, and what was last written to it. A write that fails may leave either.
-  seen: List<u8> = [],
-  written: List<u8> = [],
+  // Checksums of what this copy resumed from or has tried to write. A failed write may still land.
+  own: Set<u64> = Set(),
 }
+
+fn checksum(contents: [u8]) -> u64 { crc.crc64(0, contents) }
 
 // Takes the save for this copy of the program, and returns it with the game that it holds, if any.
 pub fn open(take place: Place?) -> (SaveFile, App?) {
@@ -45,7 +47,7 @@ pub fn open(take place: Place?) -> (SaveFile, App?) {
   if seen.is_empty() { return (SaveFile { place, lock }, none) }
 
   app = resumed(seen) else fail Trouble { message: "the save is damaged: {found.file}" }
-  (SaveFile { place, lock, seen }, app)
+  (SaveFile { place, lock, own: Set.of([checksum(seen)]) }, app)
 }
 
 fn resumed(contents: [u8]) -> App? { App.resume(try save.decode(contents)) }
@@ -65,6 +67,7 @@ fn read(path: Path) -> Snapshot {
 // Fails for a folder, and for a pipe or a device, whose reading might never end.
 fn is_there(path: Path) -> Bool {
   stat = io.stat(path) else return false
+  if stat.kind is :folder { fail io.error(path, :is_folder) }
   if stat.kind is not :file { fail io.error(path, :not_file) }
   true
 }
@@ -73,22 +76,20 @@ fn is_there(path: Path) -> Bool {
 pub fn SaveFile.write(edit self, saved: Save) {
   // Only what this copy has resumed from or written itself is ever replaced.
   claim before Snapshot.replace_if_unchanged(snapshot, _, _, _) {
-    if snapshot.bytes is some(found) {
-      found.is_empty() or found == old @seen or found == old @written
-    }
+    if snapshot.bytes is some(found) { found.is_empty() or (old @own).has(checksum(found)) }
   }
 
   place = @place else fail Trouble { message: "neither XDG_STATE_HOME nor HOME is set" }
   {
     if @lock is none { @lock = take_lock(place) }
     snapshot = read(place.file)
-    if snapshot.bytes is some(found) and not found.is_empty() {
-      if found != @seen and found != @written { fail io.error(place.file, :changed) }
-      @seen = found
+    if snapshot.bytes is some(found) and not found.is_empty() and not @own.has(checksum(found)) {
+      fail io.error(place.file, :changed)
     }
 
-    @written = save.encode(saved)
-    snapshot.replace_if_unchanged(place.file, @written)
+    contents = save.encode(saved)
+    @own.add(checksum(contents))
+    snapshot.replace_if_unchanged(place.file, contents)
   } catch e {
     fail Trouble { message: "{place.file}: {e.reason}" }
   }

@@ -37,7 +37,7 @@ test "a second copy is refused, even through a link, until the first has ended" 
 
 test "a save that's a folder, or may not be read, is unreadable" {
   io.make_folders("state/save")
-  expect open(place()) fails e and e.message.contains("unreadable: state/save")
+  expect open(place()) fails e and e.message.contains("unreadable: state/save: it's a folder")
   io.remove("state/save")
   io.save("state/save", save.encode(on_level(3)))
   Fs.denied = ["state/save"]
@@ -88,4 +88,18 @@ test "a copy that started without the lock never overwrites another's play" {
 test "with no home, play begins but nothing can be written" {
   var (file, _) = open(none)
   expect file.write(on_level(1)) fails e and e.message.contains("HOME")
+}
+
+test "a save whose folder goes away and comes back is written again" {
+  var (file, _) = open(place())
+  file.write(on_level(3))
+  Fs.failing_changes = [Fs.changes_tried + each(0..7)]
+  file.write(on_level(4)) catch _ {}
+  Fs.failing_changes = []
+
+  io.rename("state", "away")
+  expect file.write(on_level(5)) fails Trouble { .. }
+  io.rename("away", "state")
+  file.write(on_level(6))
+  expect saved_level() == 6
 }
