@@ -16,6 +16,10 @@ pub fn furnish(start: Camp, route: [Swing], tree_count: Size, edit rng: Rng) -> 
   var spare = spare_squares(start, route), tempting = temptations(start, route), site = start
   rng.shuffle(edit tempting)
 
+  // Those that can't be blocked would be searched again for each tree. A start makes every saved
+  // level, so it has to be quick.
+  tempting.retain(each => spare.any(square => each.site.sweeps(each.swing, square)))
+
   // The cooler is two squares wide.
   cooler_spots = spare.filter(square => spare.has(square.shifted(1, 0)))
   cooler = try choose_spot(cooler_spots, tempting, start.bag, edit rng)
