@@ -5,6 +5,8 @@ import net
 import settings
 import tasks
 import extra/tui
+import /src/board
+import /src/level
 
 // Plays the program's output on `screen`, which is a terminal emulator, until that shows `text`.
 fn wait_for(terminal: net.Conn, edit screen: tui.Pane, text: Str) {
@@ -39,18 +41,13 @@ fn hinted_key(terminal: net.Conn, edit screen: tui.Pane) -> Text {
   if screen.frame(0).text().contains("counterclockwise.") { "a" } else { "d" }
 }
 
-// Starts the program in a window of this size, on this save, plays it, and expects
-// it to end by the last key.
-fn in_window<E>(
-  save: Path,
-  columns: u16,
-  rows: u16,
-  play_game: fn(net.Conn, edit tui.Pane) fails E,
-) {
+// Starts the program on this save, in a window of this size.
+fn start(save: Path, columns: u16, rows: u16) -> exec.Child {
   program = settings.text("PROGRAM") else panic("PROGRAM isn't set")
   options = exec.Start {
     input: :terminal,
     output: :terminal,
+    error: :terminal,
     rows,
     columns,
     input_permit: exec.any_input(),
@@ -58,9 +55,26 @@ fn in_window<E>(
 
   :started(child) = exec.start("{program} --save {exec.any_argument(save.display())}", options)
     else panic("it didn't start")
-  terminal = Exec.stream(child, :input) else panic("it has no terminal")
+  child
+}
+
+fn terminal_of(child: exec.Child) -> net.ConnId {
+  Exec.stream(child, :input) else panic("it has no terminal")
+}
+
+// Expects the program to open at level 1 within two seconds, and to end by the last key played.
+fn in_window<E>(
+  save: Path,
+  columns: u16,
+  rows: u16,
+  play_game: fn(net.Conn, edit tui.Pane) fails E,
+) {
+  began = Clock.monotonic()
+  child = start(save, columns, rows)
+  terminal = terminal_of(child)
   var screen = tui.Pane.new(columns, rows, 0)
   wait_for(terminal, edit screen, "Level 1, the backyard")
+  if Clock.monotonic() - began >= 2s { panic("it was slow to start") }
   play_game(terminal, edit screen)
 
   // Read to the end, since it can't end while the terminal's buffer is full.
@@ -68,7 +82,91 @@ fn in_window<E>(
   if not exec.wait_for_end(child) is :exited(0) { panic("it didn't end cleanly") }
 }
 
-fn main() { io.with_temp_folder(folder => play_games(folder)) }
+fn expect_moves(save: Path, count: Int) {
+  in_window(save, 80, 24, (terminal, edit screen) => {
+    wait_for(terminal, edit screen, "Moves        {count}\n")
+    terminal.add("q".bytes)
+  })
+}
+
+fn outlast_a_second_copy_and_a_kill(folder: Path) {
+  first = start("{folder}/killed", 80, 24)
+  terminal = terminal_of(first)
+  var screen = tui.Pane.new(80, 24, 0)
+  wait_for(terminal, edit screen, "Level 1")
+  play(terminal, edit screen, "d", "Moves        1")
+
+  second = start("{folder}/killed", 200, 24)
+  refused = terminal_of(second)
+  var refusal = tui.Pane.new(200, 24, 0)
+  wait_for(refused, edit refusal, "another copy is playing on {folder}/killed")
+  if not exec.wait_for_end(second) is :exited(1) { panic("the second copy didn't exit with 1") }
+  expect_moves("{folder}/other", 0)
+
+  _ = tasks.sleep(2s)
+  _ = exec.stop(first, :kill, 1s)
+  expect_moves("{folder}/killed", 1)
+}
+
+fn outlast_a_closed_terminal(save: Path) {
+  child = start(save, 80, 24)
+  terminal = terminal_of(child)
+  var screen = tui.Pane.new(80, 24, 0)
+  wait_for(terminal, edit screen, "Level 1")
+  play(terminal, edit screen, "dad", "Moves        3")
+  Net.close(terminal)
+  _ = exec.wait_for_end(child)
+  expect_moves(save, 3)
+}
+
+fn play_longest_hinted_game(save: Path) {
+  in_window(save, 54, 17, (terminal, edit screen) => {
+    terminal.add("h".bytes)
+    for round in 1..=100 {
+      play(terminal, edit screen, "da".repeat(50), " {(100 * round).with_commas()} hinted")
+    }
+
+    terminal.add("dhdq".bytes)
+  })
+
+  in_window(save, 54, 17, (terminal, edit screen) => {
+    wait_for(terminal, edit screen, "Packed in 10,002 moves with hints, 10,000 more than")
+    wait_for(terminal, edit screen, "the known route. Enter: next level. r: try again.")
+    wait_for(terminal, edit screen, "Best     10,002 hinted")
+    play(terminal, edit screen, "u", "Moves    10,001 hinted")
+    play(terminal, edit screen, "n", "needs a window")
+    play(terminal, edit screen, "l", "> 2      the meadow")
+    terminal.add("q".bytes)
+  })
+}
+
+fn resume_200_packed_levels(save: Path) {
+  keys = List.filled_by(200, at => {
+    level.generate(at + 1).route.map(swing => "h{board.key_for(swing.turn)}").join("")
+  })
+
+  in_window(save, 80, 24, (terminal, edit screen) => {
+    for at, each in keys { play(terminal, edit screen, "{each}\r", "Level {at + 2},") }
+    play(terminal, edit screen, "p".repeat(200), "Level 1,")
+    terminal.add("q".bytes)
+  })
+
+  in_window(save, 80, 24, (terminal, edit screen) => {
+    play(terminal, edit screen, "l", "Levels with a best: 200")
+    play(terminal, edit screen, "\x1b[B".repeat(250), "> 200    the wilderness  12     12 hinted")
+    terminal.add("q".bytes)
+  })
+}
+
+fn main() {
+  io.with_temp_folder(folder => {
+    play_games(folder)
+    outlast_a_second_copy_and_a_kill(folder)
+    outlast_a_closed_terminal("{folder}/closed")
+    play_longest_hinted_game("{folder}/hinted")
+    resume_200_packed_levels("{folder}/packed")
+  })
+}
 
 fn play_games(folder: Path) {
   in_window("{folder}/largest", 80, 24, (terminal, edit screen) => {
