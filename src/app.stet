@@ -70,9 +70,7 @@ pub type App {
   // There's a move to show while one is being shown.
   claim if @news is :swinging(_) { not @game.moves.is_empty() }
   claim can_bring_back(@kept, @game)
-  claim every number, left in @set_aside {
-    left.game.level.number == number and can_bring_back(left.kept, left.game)
-  }
+  claim every number, left in @set_aside { number != @game.level.number and left.is_on(number) }
   // Nothing that the player does on one level touches another.
   claim every method except [change_level, open_level, open_chosen] {
     identical(@set_aside, old @set_aside) and identical(@game.level, old @game.level)
@@ -81,8 +79,16 @@ pub type App {
   claim every method except [swing, undo, restart, change_level, open_level, open_chosen] {
     identical(@kept, old @kept)
   }
+  // Play never leaves the levels that a start can make again.
+  claim every method {
+    if (old self).has_generated_levels() { @has_generated_levels() }
+  }
   // Only a swing can change a level's best.
   claim every method except [swing, change_level, open_level, open_chosen] { @best == old @best }
+
+spec fn Progress.is_on(self, number: level.Number) -> Bool {
+  @game.level.number == number and can_bring_back(@kept, @game)
+}
 
 // Says that any kept attempt is one at this level, and that it wouldn't replace any newer moves.
 spec fn can_bring_back(kept: Attempt?, game: Game) -> Bool {
@@ -371,22 +377,86 @@ pub fn App.open_chosen(edit self) {
   @open_level(@chosen.take() else panic("the list isn't open"))
 }
 
+// Says that a save has the level that the player is on, what they hold, and just their levels.
+pub spec fn App.is_saved_as(self, saved: Save) -> Bool {
+  saved.current == @game.level.number
+    and saved.grip == @grip
+    and (saved.levels.get(saved.current) is some(here) and @progress().is_saved_as(here))
+    and (every number, left in @set_aside {
+      saved.levels.get(number) is some(each) and left.is_saved_as(each)
+    })
+    and every number, _ in saved.levels { number == saved.current or @set_aside.has(number) }
+}
+
+// Says that each level is the one that its number gives. Only tests make others.
+pub spec fn App.has_generated_levels(self) -> Bool {
+  identical(@game.level, level.generate(@game.level.number))
+    and every number, left in @set_aside { identical(left.game.level, level.generate(number)) }
+}
+
 pub fn App.saved(self) -> Save {
+  claim @is_saved_as(result)
+
   var levels = Map<level.Number, SavedLevel>()
   for number, left in @set_aside { levels[number] = left.saved() }
   levels[@game.level.number] = @progress().saved()
   Save { current: @game.level.number, grip: @grip, levels }
 }
 
+spec fn Progress.is_saved_as(self, saved: SavedLevel) -> Bool {
+  @game.is_saved_as(saved.game) and @best == saved.best and match @kept {
+    some(attempt) =>
+      saved.kept is some(kept) and attempt.game.is_saved_as(kept.game) and attempt.grip == kept.grip
+    none => saved.kept is none
+  }
+}
+
 fn Progress.saved(self) -> SavedLevel {
+  claim @is_saved_as(result)
+
   kept = @kept.map(attempt => SavedAttempt { game: attempt.game.saved(), grip: attempt.grip })
   SavedLevel { game: @game.saved(), kept, best: @best }
 }
 
 // Returns none if the save has something that the rules don't allow.
 pub fn App.resume(saved: Save) -> App? {
+  claim if result is some(app) { app.has_generated_levels() }
+
+  // Quitting and starting again leaves every level's game, kept attempt and best as they were.
+  claim every original: App {
+    if original.has_generated_levels() and original.is_saved_as(saved) {
+      result is some(app)
+        and app.has_same_progress_as(original)
+        and app.game.level.number == original.game.level.number
+        and app.grip == original.grip
+    }
+  }
+
   var set_aside = Map<level.Number, Frozen<Progress>>()
   for number, each in saved.levels {
+    invariant every done, left in set_aside {
+      left.is_on(done) and identical(left.game.level, level.generate(done))
+    }
+
+    invariant every done: level.Number {
+      set_aside.has(done) == (saved.levels.has(done) and not _rest.has(done))
+    }
+
+    invariant every original: App {
+      if original.has_generated_levels() and original.is_saved_as(saved) {
+        every done, left in set_aside {
+          identical(
+            left.value,
+            if done == saved.current {
+              original.progress()
+            } else {
+              original.set_aside[done].value
+            },
+          )
+        }
+      }
+    }
+
     set_aside[number] = Frozen.of(try Progress.resume(level.generate(number), each))
   }
 
@@ -396,6 +466,18 @@ pub fn App.resume(saved: Save) -> App? {
 }
 
 fn Progress.resume(level: Level, saved: SavedLevel) -> Progress? {
+  claim if result is some(progress) {
+    progress.is_on(level.number) and identical(progress.game.level, level)
+  }
+
+  claim every original: Progress {
+    if identical(original.game.level, level)
+        and original.is_on(level.number)
+        and original.is_saved_as(saved) {
+      identical(result, some(original))
+    }
+  }
+
   game = try Game.resume(level, saved.game)
   kept = saved.kept else return Progress { game, best: saved.best }
 

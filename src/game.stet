@@ -46,14 +46,41 @@ pub fn Game.new(take level: Level) -> Game {
   Game { camp: level.start, level }
 }
 
+// Says that a save has this game's swings and its mark.
+pub spec fn Game.is_saved_as(self, saved: SavedGame) -> Bool {
+  saved.is_hinted == @is_hinted
+    and saved.swings.size == @moves.size
+    and every at in 0..@moves.size { saved.swings[at] == @moves[at].swing }
+}
+
 pub fn Game.saved(self) -> SavedGame {
+  claim @is_saved_as(result)
+
   SavedGame { swings: @moves.map(move => move.swing), is_hinted: @is_hinted }
 }
 
 // Plays a saved game again by the usual rules. Returns none if one of its swings can't be made.
 pub fn Game.resume(level: Level, saved: SavedGame) -> Game? {
+  claim if result is some(game) { identical(game.level, level) and game.is_saved_as(saved) }
+
+  // Any game comes back from its save exactly as it was, with all that there is to undo.
+  claim every original: Game {
+    if identical(original.level, level) and original.is_saved_as(saved) {
+      identical(result, some(original))
+    }
+  }
+
   var game = Game { level, camp: level.start, is_hinted: saved.is_hinted }
-  for swing in saved.swings {
+  for at, swing in saved.swings {
+    invariant identical(game.level, level) and game.is_hinted == saved.is_hinted
+    invariant game.moves.size == at and every i in 0..at { game.moves[i].swing == saved.swings[i] }
+    invariant every original: Game {
+      if identical(original.level, level) and original.is_saved_as(saved) {
+        identical(game.moves, original.moves[..at])
+          and identical(game.camp, camp_after(original.moves, original.camp, at))
+      }
+    }
+
     if not game.camp.has_hinge(swing) { return none }
 
     // allow(slow-guard): a pole has only a few hinges.

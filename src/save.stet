@@ -18,6 +18,8 @@ pub Save is Bytes { is_saved = true }
 
 // A checksum comes first, so that a save that's cut short or altered isn't taken for another game.
 pub fn encode(save: Save) -> List<u8> {
+  claim decode(result) == save
+
   body = bytes.encode(save)
   concat([crc.crc32(0, body).be_bytes(), body])
 }

@@ -26,7 +26,14 @@ fn checksum(contents: [u8]) -> u64 { crc.crc64(0, contents) }
 
 // Takes the save for this copy of the program, and returns it with the game that it holds, if any.
 pub fn open(take place: Place?) -> (SaveFile, App?) {
-  claim Snapshot.replace_if_unchanged never called
+  claim never uses files except [take_lock, read]
+
+  // A save that can't be resumed is never taken for this copy's own.
+  claim if succeeds {
+    every sum in result.0.own {
+      any resumed(contents) returned some(_) { sum == checksum(contents) }
+    }
+  }
 
   found = place else return (SaveFile { place }, none)
 
@@ -74,6 +81,8 @@ fn is_there(path: Path) -> Bool {
 
 // Replaces the whole file, or else leaves it as it was.
 pub fn SaveFile.write(edit self, saved: Save) {
+  claim never uses files except [take_lock, read, Snapshot.replace_if_unchanged]
+
   // Only what this copy has resumed from or written itself is ever replaced.
   claim before Snapshot.replace_if_unchanged(snapshot, _, _, _) {
     if snapshot.bytes is some(found) { found.is_empty() or (old @own).has(checksum(found)) }
