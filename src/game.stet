@@ -72,7 +72,6 @@ pub fn Game.resume(level: Level, saved: SavedGame) -> Game? {
 
   var game = Game { level, camp: level.start, is_hinted: saved.is_hinted }
   for at, swing in saved.swings {
-    invariant identical(game.level, level) and game.is_hinted == saved.is_hinted
     invariant game.moves.size == at and every i in 0..at { game.moves[i].swing == saved.swings[i] }
     invariant every original: Game {
       if identical(original.level, level) and original.is_saved_as(saved) {
