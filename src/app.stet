@@ -322,15 +322,17 @@ pub fn App.open_level(edit self, number: level.Number) {
 
 fn App.progress(self) -> Progress { Progress { game: @game, kept: @kept, best: @best } }
 
-// All that the player has done on a level, or none if it's untouched.
+// All that the player has done on a level, or none if it's untouched. This shares no helper with
+// the code, so that a slip in one of those can't hide a loss.
 spec fn App.progress_on(self, number: level.Number) -> Progress? {
   found = if number == @game.level.number {
-    @progress()
+    Progress { game: @game, kept: @kept, best: @best }
   } else {
     (try @set_aside.get(number)).value
   }
 
-  if found.is_untouched() { none } else { found }
+  is_fresh = found.game.moves.is_empty() and not found.game.is_hinted
+  if is_fresh and found.kept is none and found.best is none { none } else { found }
 }
 
 // Says that every level has the same game, kept attempt and best in both.
