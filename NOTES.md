@@ -44,4 +44,4 @@
 - q, Ctrl-C and closing the terminal lose nothing. Being killed loses at most the last two seconds, and never damages the save.
 - A start exits with 1, naming the file, if the save is damaged or unreadable, or another copy is playing on it. A missing or empty save starts afresh, and its folder is made if that's missing too.
 - While the save can't be written, every screen says "Not saved", and it's tried again several times a second. Quitting unsaved says why and exits with 1, also by Ctrl-C. After a signal it says why, and still ends by that signal.
-- If something else changes the save during play, it's left as it is, and the game is "Not saved". If it's removed or emptied, it's written again.
+- If something else changes the save during play, it's left as it is, and the game is "Not saved". If it's removed or emptied, the next change writes it again.
