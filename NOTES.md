@@ -1,7 +1,7 @@
 # Notes
 
 ## Open questions
-- **Should every level remember its held hinge?** The ticket saves the hinge and side of the level that I'm on, and n and p have always arrived at the first hinge. So "as I left it" is read as a level's swings, hinted mark, kept attempt and best, and any level but the one that I was on opens at its first hinge.
+- **Should r end the wait for undone swings?** The ticket ends it only at a swing with a or d, another level or a quit, so r doesn't. If r drops moves, the undone swings wait with that attempt, and y has nothing to redo until u brings it back. With no moves made, y still redoes them after r. Since r clears the hinted mark, a hinted packing that's all undone, restarted and redone then counts as unhinted, just as it would if it were played again from memory.
 
 ## Rules that must always hold
 1. A pole never stretches, shrinks, comes apart or bends between its hinges.
@@ -16,6 +16,7 @@
 10. Quitting and starting again leaves every level's game, kept attempt and best as they were.
 11. A level's best is the best packing that I've really made there, and nothing that I do makes it worse.
 12. A save that can't be read is never changed.
+13. Undoing any number of swings and then redoing as many leaves the poles and my move count as they were.
 
 ## Other rules
 - A pole is a thin line through the middle of its squares, and a swing sweeps each square that the line passes over.
@@ -27,17 +28,21 @@
 - In levels 1 to 8 and 10, part of each pole starts where the known route leaves it. In the others, a pole may have to be walked to its place.
 - Move counts of 1,000 or more have commas. The verdict shows whole in any window that's large enough to play in. It may run into the margins, and its words on Enter and r are shortened only if it still wouldn't fit.
 - Once the bag is packed, swings are ignored until a move is undone.
-- Neither r nor q asks first. When r drops one or more moves, the level keeps that attempt, and the screen says that u brings it back whenever it has no refusal or hint to show.
-- Undo brings a kept attempt back whole: the poles, the count, the hinted mark, the hinge and side that were held, and any verdict. Further undos take back its swings one by one.
+- Neither r nor q asks first. When r drops one or more moves, the level keeps that attempt, and the screen says that u brings it back whenever it has no refusal or hint to show, even below "There's nothing to redo."
+- Undo brings a kept attempt back whole: the poles, the count, the hinted mark, the hinge and side that were held, any verdict, and any undone swings that are still waiting. Further undos take back its swings one by one.
 - Each level keeps its own attempt, until it's brought back or a swing is made on that level. Nothing else loses it, not even a refused swing or a second r.
 - With no moves made, r goes back to the first hinge, clears the hinted mark and keeps no new attempt.
+- y makes again the last swing that u took back, and then the others in the order that they were first made. It never redoes a restart. A redone swing is shown, counted and undone like any other, can pack the bag and set a best, and leaves its hinge and side held.
+- Undone swings wait until I make a swing with a or d, go to another level or quit, and they aren't saved. Nothing else loses them, not even a refused swing, or p on level 1.
+- With nothing to redo, y says "There's nothing to redo." and changes nothing else. On a packed bag the verdict stays instead.
 - Hints and undo cost no moves. Off the known route, a hint gives the fewest moves to undo to get back to it.
-- A game is hinted once h has shown any hint in it, even one that only says to undo. On a packed bag h shows none. Undoing swings leaves the mark, and r always clears it.
+- A game is hinted once h has shown any hint in it, even one that only says to undo. On a packed bag h shows none. Undoing or redoing swings leaves the mark, and r always clears it.
 - A hinted game's verdict has "with hints" after its count. In the sidebar and the list, "hinted" follows the count.
 - Any unhinted packing beats any hinted one, and between two of the same kind, fewer moves win.
 - A newly picked hinge is held by the side that has fewer squares in the bag.
 - On the campsite, only the squares that block a swing are red, even with 16 colors. The rest of the swept area is blue.
 - Every level is open from the start.
+- Only the level that I'm on remembers its held hinge and side. Any other opens at its first hinge.
 - If the window is too small for a level or the list, the screen says what size it needs, and takes no moves or choices. The list needs 54 by 17, and l opens it in any window.
 - The list has levels 1 to 12, the one that I'm on, and every other with a best, moves or a kept attempt. A hinted mark alone is saved, but doesn't put a level in the list.
 - In the list, Up and Down stop at the ends, and only they, Enter, l, Esc and q do anything, apart from Ctrl-C, Ctrl-L and Ctrl-Z. Enter on the level that I'm on just goes back. Where a row is wider than 54 columns, each level's number has a line of its own.
