@@ -20,6 +20,7 @@ pub type News =
   | swinging(step: Int)
   | refused(Swing, List<Square>)
   | nothing_to_undo
+  | nothing_to_redo
   | hint(Hint)
 
 pub table Direction | x: Int | y: Int {
@@ -57,6 +58,9 @@ pub type App {
   // What an undo would bring back, after a restart of this level.
   pub readonly kept: Attempt? = none,
   pub readonly best: Best? = none,
+  // The swings that wait to be redone, with the next one last. While an attempt is kept, they
+  // follow on from that, and not from the restarted game.
+  undone: List<Swing> = [],
   // The level that's chosen in the list, while that's open.
   pub readonly chosen: level.Number? = none,
   set_aside: Map<level.Number, Frozen<Progress>> = Map(),
@@ -83,8 +87,10 @@ pub type App {
   claim every method {
     if (old self).has_generated_levels() { @has_generated_levels() }
   }
-  // Only a swing can change a level's best.
-  claim every method except [swing, change_level, open_level, open_chosen] { @best == old @best }
+  // Only a swing, new or redone, can change a level's best.
+  claim every method except [swing, redo, change_level, open_level, open_chosen] {
+    @best == old @best
+  }
 
 spec fn Progress.is_on(self, number: level.Number) -> Bool {
   @game.level.number == number and can_bring_back(@kept, @game)
@@ -205,9 +211,14 @@ pub fn App.swing(edit self, turn: Turn) {
 
   @news = :swinging(1)
   @kept = none
-  if @game.camp.is_packed() {
-    @best = after_packing(@best, Best { moves: @game.moves.size, is_hinted: @game.is_hinted })
-  }
+  @undone.clear()
+  @best = best_after_swing(@best, @game)
+}
+
+// Returns a level's best, once a swing has left its game like this.
+fn best_after_swing(best: Best?, game: Game) -> Best? {
+  if not game.camp.is_packed() { return best }
+  after_packing(best, Best { moves: game.moves.size, is_hinted: game.is_hinted })
 }
 
 pub fn App.advance_swing(edit self) {
@@ -238,10 +249,24 @@ pub fn App.undo(edit self) {
     @grip = attempt.grip
     @news = :nothing
   } else if @game.undo() is some(swing) {
+    @undone.push(swing)
     @grip = swing.grip()
     @news = :nothing
   } else {
     @news = :nothing_to_undo
+  }
+}
+
+// Makes again the last swing that was undone, and holds its hinge and side.
+pub fn App.redo(edit self) {
+  if @kept is none and @undone.pop() is some(swing) {
+    // allow(slow-guard): a pole has only a few hinges.
+    @game.swing(swing) catch _ { panic("an undone swing has no room") }
+    @grip = swing.grip()
+    @news = :swinging(1)
+    @best = best_after_swing(@best, @game)
+  } else if not @game.camp.is_packed() {
+    @news = :nothing_to_redo
   }
 }
 
@@ -316,6 +341,7 @@ pub fn App.open_level(edit self, number: level.Number) {
   }
 
   (@game, @kept, @best) = (game, kept, best)
+  @undone.clear()
   @grip = grips(@game.camp)[0]
   @news = :nothing
 }

@@ -72,6 +72,20 @@ test "a kept attempt and its hinted mark outlast a quit on another level" {
   })
 }
 
+test "a redone swing is saved, and an undone one isn't" {
+  at_home(() => {
+    first = begin("Moves        0")
+    press(first, "dunpy", "There's nothing to redo.")
+    expect screen(first).contains("Moves        0\n")
+    quit_after(first, "dauuy")
+
+    second = begin("Moves        1\n")
+    press(second, "y", "There's nothing to redo.")
+    press(second, "u", "Moves        0\n")
+    press(second, "y", "Moves        1\n")
+  })
+}
+
 test "--level opens a level as it was left, and the list has the saved ones" {
   at_home(() => {
     quit_after(begin("Level 1"), "d\td\rha")

@@ -28,10 +28,10 @@ const key_list: List<(Str, Str)> = [
   ("Space", "other side"),
   ("a", "counterclockwise"),
   ("d", "clockwise"),
-  ("u r", "undo, restart"),
+  ("u y", "undo, redo"),
   ("h l", "hint, level list"),
   ("n p", "next, previous"),
-  ("q", "quit"),
+  ("r q", "restart, quit"),
 ]
 
 // This runs again after every key or timer, so change the state only inside a handler.
@@ -122,6 +122,7 @@ fn handle_keys(edit app: App) {
   }
 
   if is_letter_pressed('u') or is_backspace_pressed() { app.undo() }
+  if is_letter_pressed('y') { app.redo() }
   if is_letter_pressed('r') { app.restart() }
   if is_letter_pressed('h') { app.ask_for_hint() }
   if app.game.camp.is_packed() and ui.is_pressed(:enter) { app.change_level(1) }
@@ -180,13 +181,15 @@ fn count_row(name: Str, count: Int, is_hinted: Bool) -> Text {
 }
 
 fn message(app: App) -> (Text, Style) {
+  offer = "u brings your attempt back, until you make a swing."
   match app.news {
-    :nothing if app.kept is not none =>
-      ("You restarted this level.\nu brings your attempt back, until you make a swing.", Style {})
+    :nothing if app.kept is not none => ("You restarted this level.\n{offer}", Style {})
     :nothing | :swinging(_) =>
       ("Fold every pole into the bag's outline.\nEach corner and ● is a hinge.", Style {})
     :refused(_, squares) => ("No room: that swing would hit {culprits(app, squares)}.", bad)
     :nothing_to_undo => ("There's nothing to undo.", Style {})
+    :nothing_to_redo if app.kept is not none => ("There's nothing to redo.\n{offer}", Style {})
+    :nothing_to_redo => ("There's nothing to redo.", Style {})
     :hint(hint) => (advice(hint), bold)
   }
 }

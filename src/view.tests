@@ -402,6 +402,10 @@ test "every capital does just what its small letter does, in any window" {
   var before = App.new(level.generate(2))
   before.ask_for_hint()
   before.swing(before.game.level.route[0].turn)
+
+  // This leaves a swing to undo, and another to redo.
+  before.swing(before.game.level.route[0].turn.opposite)
+  before.undo()
   before.switch_side()
   for letter in "abcdefghijklmnopqrstuvwxyz".char_list() {
     [small, capital] = [letter, letter.upper_ascii()].map(key => {
@@ -476,7 +480,7 @@ test "the whole verdict shows in any window, and in full words wherever they fit
       expect words.ends_with(
         if fits { full } else { "{comparison} Enter: next level. r: try again." }
       )
-      expect words.contains("Moves {count}{mark} ") and words.contains("q quit")
+      expect words.contains("Moves {count}{mark} ") and words.contains("r q restart, quit")
       expect words.contains("Best {count}{mark} ")
     }
   }
@@ -486,7 +490,7 @@ test "nothing is cut off in level 1's smallest window, whatever keys are pressed
   choices: List<u8>,
 ) {
   set_time_limit(120s)
-  keys = ["a", "d", "d", " ", "\t", "u", "h", "r"]
+  keys = ["a", "d", "d", " ", "\t", "u", "y", "h", "r"]
   var app = App.new(level.generate(1)), session = ui.Session.new((54, 17))
   for choice in choices {
     expect not press(edit session, edit app, keys[choice % keys.size]).text().contains("…")
@@ -688,4 +692,111 @@ test "every screen has room to say Not saved, and loses nothing else to it" {
   }))
 
   expect warned != usual and warned.replace("Not saved ", "") == usual
+}
+
+const nothing_to_redo = "There's nothing to redo."
+
+// Returns whether these keys on level 1 leave this many moves, and y then has nothing to redo.
+fn has_nothing_to_redo(keys: Str, count: Int) -> Bool {
+  screen = settled("{keys}y").text()
+  screen.contains(nothing_to_redo) and screen.contains("Moves        {count}\n")
+}
+
+test "y redoes the undone swings in the order that they were made, as far as the verdict" {
+  expect settled("d\tduu").text().contains("Moves        0\n")
+  expect settled("d\tduuy").text().contains("Moves        1\n")
+  expect read_board(settled("d\tduuy")) == read_board(settled("d"))
+
+  packed = settled("d\tduuyy")
+  expect packed.text().contains("Packed in 2 moves, the same as the known route.")
+  expect packed.text().contains("Moves        2\n") and best_after("d\tduuyy") == "2"
+  expect settled("d\tduuyyy").runs() == packed.runs()
+}
+
+test "with nothing to redo, y says so and changes nothing else" {
+  expect has_nothing_to_redo("", 0) and has_nothing_to_redo("yd", 1)
+  before = each("", "d", "d\t ", "hd", "dr")
+  expect above_message(settled("{before}y")) == above_message(settled(before))
+}
+
+test "a redone swing is shown passing like any other, and y doesn't cut short a packing" {
+  expect frame_after("duy").runs() == frame_after("d").runs()
+  expect frame_after(each("d\tduy", "d\tdy")).runs() == frame_after("d\td").runs()
+  expect screen_after("duy").contains("•")
+}
+
+test "a redone swing's hinge and side are held, whatever was held before" {
+  expect settled("dua").text().contains("No room: that swing would hit a tree.")
+  expect settled("dua\t llY").text().contains("Moves        1\n")
+  expect settled("dua\t llY").runs() == settled("d").runs()
+  expect settled("dua\t llYa").text().contains("Moves        2\n")
+  expect read_board(settled("dua\t llYa")) == read_board(settled(""))
+}
+
+test "undone swings wait through any key that makes no swing and stays on the level" {
+  between = each("\t", " ", "\x1b[C", "a", "u", "p", "\r", "r", "l\r", "l{down_key}\x1b")
+  var app = App.new(level.generate(1)), session = ui.Session.new((80, 24))
+  _ = press(edit session, edit app, "du{between}")
+
+  // This is sent by itself, since Esc and y together are Alt-y.
+  expect press(edit session, edit app, "y").runs() == frame_after("d", level.generate(1)).runs()
+}
+
+test "a hint leaves undone swings waiting, and redoing them leaves its mark" {
+  expect settled("duhy").runs() == settled("hd").runs()
+  expect settled("d\tduhy").text().contains("Packed in 2 moves with hints")
+  expect best_after("d\tduhy") == "2"
+}
+
+test "a new swing ends the wait, even if it's the one that was undone" {
+  expect has_nothing_to_redo("dauud", 1)
+}
+
+test "going to another level ends the wait, whichever way it's done" {
+  expect has_nothing_to_redo(each("dun", "dunp", "dul{down_key}\rp", "daurnp"), 0)
+  expect has_nothing_to_redo("daurnpu", 1)
+}
+
+test "undone swings wait with a restarted attempt, and y doesn't lose that" {
+  expect has_nothing_to_redo("d\tdur", 0)
+  expect words_on(frame_after("d\tdury", level.generate(1), (54, 17)))
+    .ends_with("{nothing_to_redo} u brings your attempt back, until you make a swing.")
+  expect settled("d\tdur{each("", "y", "r")}uy").runs() == settled("d\td").runs()
+  expect has_nothing_to_redo("d\tdurd", 1)
+}
+
+test "y doesn't redo a restart" { expect has_nothing_to_redo("dru", 1) }
+
+test "undoing too often loses nothing, and a redone swing can be undone again" {
+  var app = App.new(level.generate(2)), session = ui.Session.new((80, 24))
+  verdict = "Packed in 3 moves, the same as the known route."
+  expect press(edit session, edit app, "\t\t\ta\t\t\td\t\t\ta").text().contains(verdict)
+  expect press(edit session, edit app, "uuuuu").text().contains("There's nothing to undo.")
+  expect press(edit session, edit app, "yyuyy").text().contains(verdict)
+}
+
+test "the sidebar names every key in level 1's smallest window" {
+  screen = frame_after("", level.generate(1), (54, 17)).text()
+  for row in [
+    "←↑↓→  pick a hinge",
+    "Tab   next hinge",
+    "Space other side",
+    "a     counterclockwise",
+    "d     clockwise",
+    "u y   undo, redo",
+    "h l   hint, level list",
+    "n p   next, previous",
+    "r q   restart, quit",
+  ] {
+    expect screen.contains("{row}\n")
+  }
+}
+
+test "y does nothing in the list, or in a window that's too small" {
+  var app = App.new(level.generate(1))
+  var session = ui.Session.new((54, 17)), narrow = ui.Session.new((53, 17))
+  expect press(edit session, edit app, "dulyl").text().contains("Moves        0\n")
+  expect press(edit narrow, edit app, "yY").text().contains("needs a window of 54 by 17")
+  expect render(edit session, edit app).text().contains("Moves        0\n")
+  expect press(edit session, edit app, "y").text().contains("Moves        1\n")
 }
