@@ -104,12 +104,23 @@ test "undo and restart clear a refusal" {
   expect app.news is :nothing and app.game.moves.is_empty()
 }
 
-type Action = fold | swing(Turn) | pick | switch_side | hint | undo | restart | other_level | resume
+type Action =
+  | fold
+  | swing(Turn)
+  | pick
+  | switch_side
+  | hint
+  | undo
+  | redo
+  | restart
+  | other_level
+  | resume
 
-// One level's history in a plain form: how the poles lay after each move, what r last dropped, and
-// every packing that was made.
+// One level's history in a plain form: how the poles lay after each move and each undone one, what
+// r last dropped, and every packing that was made.
 data History {
   positions: List<List<Pole>>,
+  undone: List<List<Pole>> = [],
   is_hinted: Bool = false,
   dropped: (List<List<Pole>>, Grip, Bool)? = none,
   packings: List<Best> = [],
@@ -133,6 +144,7 @@ test "play on two levels, with quits between, agrees with a plain history of eac
   var histories = [1, 2].map(number => History { positions: [level.generate(number).start.poles] })
   for action in actions {
     edit history = histories[current]
+    counted = history.positions.size
     if action is :fold | :hint and not app.game.camp.is_packed() { history.is_hinted = true }
     match action {
       :fold => {
@@ -149,9 +161,18 @@ test "play on two levels, with quits between, agrees with a plain history of eac
           (history.positions, history.is_hinted) = (positions, is_hinted)
           expect app.grip == grip and app.news is :nothing
         } else if history.positions.size > 1 {
-          _ = history.positions.pop()
+          history.undone.insert(0, history.positions.remove(history.positions.size - 1))
         } else {
           expect app.news is :nothing_to_undo
+        }
+      }
+      :redo => {
+        app.redo()
+        if history.dropped is none and not history.undone.is_empty() {
+          history.positions.push(history.undone.remove(0))
+          expect app.news == :swinging(1) and app.grip == app.game.moves.last()?.swing.grip()
+        } else {
+          expect (app.news is :nothing_to_redo) != app.game.camp.is_packed()
         }
       }
       :restart => {
@@ -165,11 +186,13 @@ test "play on two levels, with quits between, agrees with a plain history of eac
       }
       :other_level => {
         app.change_level(if current == 0 { 1 } else { -1 })
+        history.undone.clear()
         current = 1 - current
       }
       :resume => {
         held = app.grip
         app = after_quitting(app)
+        history.undone.clear()
         expect app.grip == held
       }
     }
@@ -178,15 +201,40 @@ test "play on two levels, with quits between, agrees with a plain history of eac
     if action is :fold | :swing(_) and now.positions.last() != app.game.camp.poles {
       now.positions.push(app.game.camp.poles)
       now.dropped = none
-      if app.game.camp.is_packed() {
-        now.packings.push(Best { moves: now.positions.size - 1, is_hinted: now.is_hinted })
-      }
+      now.undone.clear()
+    }
+
+    if action is :fold | :swing(_) | :redo
+        and now.positions.size > counted
+        and app.game.camp.is_packed() {
+      now.packings.push(Best { moves: now.positions.size - 1, is_hinted: now.is_hinted })
     }
 
     expect app.game.moves.map(move => move.before.poles) + [app.game.camp.poles] == now.positions
     expect (app.kept is none) == (now.dropped is none)
     expect app.game.is_hinted == now.is_hinted and app.best == now.best()
   }
+}
+
+test "undoing any number of swings and redoing as many changes nothing" (
+  swings: List<(u8, Turn)>,
+  undos: u8,
+) {
+  set_time_limit(120s)
+  var app = App.new(level.generate(4))
+  for (steps, turn) in swings {
+    app.pick_along(steps)
+    if steps % 2 == 0 { app.switch_side() }
+    app.swing(turn)
+  }
+
+  // This may be a few more than there are swings.
+  count = undos % (app.game.moves.size + 3)
+  before = copy app.game
+  for _ in 0..count { app.undo() }
+  expect app.game.moves.size == max(before.moves.size - count, 0)
+  for _ in 0..count { app.redo() }
+  expect app.game.camp.poles == before.camp.poles and app.game.saved() == before.saved()
 }
 
 test "any level opens as it was left, and opening the present one changes nothing" {

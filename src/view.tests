@@ -176,10 +176,10 @@ test "a player who does as the hints say packs every level" {
 
 test "any keys leave a count of the swings made and not undone" (choices: List<u8>) {
   set_time_limit(120s)
-  keys = ["a", "d", "a", "d", " ", "\t", "\x1b[A", "\x1b[B", "\x1b[C", "\x1b[D", "u", "h", "r"]
+  keys = ["a", "d", "a", "d", " ", "\t", "\x1b[A", "\x1b[B", "\x1b[C", "\x1b[D", "u", "y", "h", "r"]
   var app = App.new(level.generate(4)), session = ui.Session.new((80, 24))
   var positions = List.filled(1, app.game.camp.poles), dropped = List<List<Pole>>()
-  var mark = "", dropped_mark = ""
+  var undone = List<List<Pole>>(), mark = "", dropped_mark = ""
   for choice in choices {
     key = keys[choice % keys.size]
     session.send_keys(key)
@@ -191,11 +191,13 @@ test "any keys leave a count of the swings made and not undone" (choices: List<u
 
     if key == "r" { mark = "" }
     if key == "u" and not dropped.is_empty() { mark = dropped_mark }
-    if key == "u" and positions.size > 1 { _ = positions.pop() }
+    if key == "u" and positions.size > 1 { undone.push(positions.remove(positions.size - 1)) }
+    if key == "y" and dropped.is_empty() and undone.pop() is some(poles) { positions.push(poles) }
     if key == "u" { positions.append(replace(edit dropped, [])) }
     if (key == "a" or key == "d") and positions.last() != app.game.camp.poles {
       positions.push(app.game.camp.poles)
       dropped.clear()
+      undone.clear()
     }
 
     expect positions.last() == app.game.camp.poles

@@ -35,6 +35,20 @@ fn play_long_game(terminal: net.Conn, edit screen: tui.Pane) {
   }
 }
 
+// Takes back all 2,012 swings of that game, and makes them all again.
+fn undo_and_redo_long_game(terminal: net.Conn, edit screen: tui.Pane) {
+  for round in reverse 0..20 {
+    play(terminal, edit screen, "u".repeat(100), " {(100 * round + 12).with_commas()} hinted")
+  }
+
+  play(terminal, edit screen, "u".repeat(13), "There's nothing to undo.")
+  for round in 1..=20 {
+    play(terminal, edit screen, "y".repeat(100), " {(100 * round).with_commas()} hinted")
+  }
+
+  play(terminal, edit screen, "y".repeat(12), "Packed in 2,012 moves")
+}
+
 fn hinted_key(terminal: net.Conn, edit screen: tui.Pane) -> Text {
   terminal.add("h".bytes)
   wait_for(terminal, edit screen, "Press ")
@@ -175,6 +189,7 @@ fn play_games(folder: Path) {
     play(terminal, edit screen, "\r", "Level 2, the meadow")
     play(terminal, edit screen, "n".repeat(10), "Level 12, the wilderness")
     play_long_game(terminal, edit screen)
+    undo_and_redo_long_game(terminal, edit screen)
     terminal.add("q".bytes)
   })
 
@@ -188,6 +203,8 @@ fn play_games(folder: Path) {
     wait_for(terminal, edit screen, "route. Enter: next level. r: try again.")
     play(terminal, edit screen, "R", "u brings your attempt back")
     play(terminal, edit screen, "NPU", "Packed in 10,002 moves")
+    play(terminal, edit screen, "U".repeat(100), "Moves        9,902")
+    play(terminal, edit screen, "Y".repeat(100), "Packed in 10,002 moves")
     terminal.add("Q".bytes)
   })
 }
