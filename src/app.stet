@@ -1,7 +1,7 @@
 // What the player is doing: the game, the hinge that they hold, and what their last key did.
 import ./best { Best, after_packing }
 import ./camp { Blocked, Camp, Grip, Swing }
-import ./game { Game, Hint }
+import ./game { Game, Hint, camp_after }
 import ./grid { Square, Turn }
 import ./level { Level }
 import ./level_list { Row }
@@ -74,6 +74,8 @@ pub type App {
   // There's a move to show while one is being shown.
   claim if @news is :swinging(_) { not @game.moves.is_empty() }
   claim can_bring_back(@kept, @game)
+  // A redo is never refused.
+  claim can_redo(if @kept is some(attempt) { attempt.game.camp } else { @game.camp }, @undone)
   claim every number, left in @set_aside { number != @game.level.number and left.is_on(number) }
   // Nothing that the player does on one level touches another.
   claim every method except [change_level, open_level, open_chosen] {
@@ -82,6 +84,14 @@ pub type App {
   // Picking a hinge or a side, or asking for a hint, never loses a kept attempt.
   claim every method except [swing, undo, restart, change_level, open_level, open_chosen] {
     identical(@kept, old @kept)
+  }
+  // Undone swings wait through all else that's done on their level, and are lost on leaving it.
+  claim every method except [swing, undo, redo] {
+    if @game.level.number == (old @game).level.number {
+      @undone == old @undone
+    } else {
+      @undone.is_empty()
+    }
   }
   // Play never leaves the levels that a start can make again.
   claim every method {
@@ -104,6 +114,14 @@ spec fn can_bring_back(kept: Attempt?, game: Game) -> Bool {
       and not attempt.game.moves.is_empty()
       and game.moves.is_empty()
   }
+}
+
+// Says that each of these swings has room in its turn, from the last of them to the first.
+spec fn can_redo(site: Camp, undone: [Swing]) -> Bool {
+  next = undone.last() else return true
+  site.has_hinge(next)
+    and site.after(next) returns after
+    and can_redo(after, undone[..undone.size - 1])
 }
 
 pub fn App.new(take level: Level) -> App {
@@ -182,19 +200,17 @@ pub fn App.swing(edit self, turn: Turn) {
       and @game.is_hinted == before.is_hinted
       and @news is :swinging(_)
       and @kept is none
+      and @undone.is_empty()
   } else {
     identical(@game, before)
       and identical(@kept, old @kept)
+      and @undone == old @undone
       and @news == :refused(asked, before.camp.blockers(asked))
   }
 
   // The swing that packs the bag sets the best, unless the old one is as good.
   claim if @game.camp.is_packed() and not before.camp.is_packed() {
-    spec made = Best { moves: @game.moves.size, is_hinted: @game.is_hinted }
-    @best is some(best)
-      and (best == made or best == old @best)
-      and best.is_as_good_as(made)
-      and if old @best is some(earlier) { best.is_as_good_as(earlier) }
+    is_best_after(@best, old @best, @game)
   } else {
     @best == old @best
   }
@@ -213,6 +229,15 @@ pub fn App.swing(edit self, turn: Turn) {
   @kept = none
   @undone.clear()
   @best = best_after_swing(@best, @game)
+}
+
+// Says that a level's best is now the better of this game's packing and any earlier best.
+spec fn is_best_after(now: Best?, earlier: Best?, packed: Game) -> Bool {
+  made = Best { moves: packed.moves.size, is_hinted: packed.is_hinted }
+  now is some(best)
+    and (best == made or best == earlier)
+    and best.is_as_good_as(made)
+    and if earlier is some(other) { best.is_as_good_as(other) }
 }
 
 // Returns a level's best, once a swing has left its game like this.
@@ -243,6 +268,8 @@ pub fn App.undo(edit self) {
   }
 
   claim @kept is none
+  claim @undone
+    == if before.moves.last() is some(last) { old @undone + [last.swing] } else { old @undone }
 
   if @kept.take() is some(attempt) {
     @game = attempt.game.value
@@ -259,6 +286,27 @@ pub fn App.undo(edit self) {
 
 // Makes again the last swing that was undone, and holds its hinge and side.
 pub fn App.redo(edit self) {
+  spec before = old @game
+  spec waiting = old @undone
+  claim if old @kept is none and waiting.last() is some(swing) {
+    identical(@game.camp, before.camp.after(swing))
+      and @game.moves.size == before.moves.size + 1
+      and @game.is_hinted == before.is_hinted
+      and @grip == Grip { pole: swing.pole, hinge: swing.hinge, side: swing.side }
+      and @news is :swinging(_)
+      and @undone == waiting[..waiting.size - 1]
+  } else if before.camp.is_packed() {
+    identical(self, old self)
+  } else {
+    identical(self, App { ..old self, news: :nothing_to_redo })
+  }
+
+  claim if @game.camp.is_packed() and @game.moves.size > before.moves.size {
+    is_best_after(@best, old @best, @game)
+  } else {
+    @best == old @best
+  }
+
   if @kept is none and @undone.pop() is some(swing) {
     // allow(slow-guard): a pole has only a few hinges.
     @game.swing(swing) catch _ { panic("an undone swing has no room") }
@@ -268,6 +316,42 @@ pub fn App.redo(edit self) {
   } else if not @game.camp.is_packed() {
     @news = :nothing_to_redo
   }
+}
+
+// Undoing any number of swings and then redoing as many leaves the game, with its poles and its
+// move count, exactly as it was. Any swings that were waiting already still are.
+pub fn redo_takes_undos_back(before: App, count: Size) -> ProofOnly<Bool> {
+  require count <= before.game.moves.size
+  claim result
+
+  var after = before
+  for done in 0..count {
+    invariant after.is_undone_from(before, done)
+
+    after.undo()
+  }
+
+  for done in 0..count {
+    invariant after.is_undone_from(before, count - done)
+
+    after.redo()
+  }
+
+  proof_only(identical(after.game, before.game) and after.undone == before.undone)
+}
+
+// Says that this has the game of `before`, but with its last `count` swings waiting to be redone.
+spec fn App.is_undone_from(self, before: App, count: Int) -> Bool {
+  (moves, waiting) = (before.game.moves, before.undone.size)
+  0 <= count <= moves.size
+    and identical(@game.level, before.game.level)
+    and @game.is_hinted == before.game.is_hinted
+    and identical(@game.moves, moves[..moves.size - count])
+    and identical(@game.camp, camp_after(moves, before.game.camp, moves.size - count))
+    and identical(@kept, before.kept)
+    and @undone.size == waiting + count
+    and @undone[..waiting] == before.undone
+    and every at in 0..count { @undone[waiting + at] == moves[moves.size - 1 - at].swing }
 }
 
 // Picks the hinge and side for the known route's next swing, and leaves the swing to the player.

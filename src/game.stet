@@ -26,7 +26,7 @@ pub type Game {
   claim every method except [take_hint, restart] { @is_hinted == old @is_hinted }
 
 // The camp as it was after the first `count` moves.
-spec fn camp_after(moves: [Move], now: Camp, count: Int) -> Camp {
+pub spec fn camp_after(moves: [Move], now: Camp, count: Int) -> Camp {
   if 0 <= count < moves.size { moves[count].before.value } else { now }
 }
 
