@@ -20,6 +20,7 @@ It needs a terminal that shows UTF-8, and 80 by 24 fits every level.
 | Space | Switch which side swings. That side is yellow, in double lines |
 | a, d | Swing counterclockwise or clockwise. Faint lines, marked a and d, show where each would land |
 | u or Backspace | Undo a swing or a restart |
+| y | Redo a swing that u took back. Undone swings wait until you swing with a or d, go to another level or quit |
 | r | Restart the level. Until you swing again, u brings the whole attempt back |
 | h | Show the known route's next swing. That costs no moves, but the game is hinted until r begins another |
 | l | List the levels, with your bests. Up and Down choose one, Enter opens it, and l or Esc goes back |
@@ -30,7 +31,7 @@ Capitals do the same as small letters. To pack level 1, press d, Tab and d.
 
 ## Your save
 
-The game saves itself as you play, in `$XDG_STATE_HOME/tentbag/save`, or `~/.local/state/tentbag/save` if that variable isn't set. It has each level's swings, hinted mark, kept attempt and best, and the level that you're on, with its held hinge and side. To start afresh, quit and remove it. An empty file beside it, whose name ends in `.lock`, keeps a second copy of the game off it.
+The game saves itself as you play, in `$XDG_STATE_HOME/tentbag/save`, or `~/.local/state/tentbag/save` if that variable isn't set. It has each level's swings, hinted mark, kept attempt and best, and the level that you're on, with its held hinge and side. Undone swings aren't saved. To start afresh, quit and remove it. An empty file beside it, whose name ends in `.lock`, keeps a second copy of the game off it.
 
 If the save is damaged or unreadable, or another copy is playing on it, the game says which and exits with 1, and the save stays as it is. If it can't be written, play goes on, and the screen says "Not saved" until it has been. Quitting before then says why, and exits with 1.
 
@@ -41,12 +42,15 @@ If the save is damaged or unreadable, or another copy is playing on it, the game
 - A swing is refused exactly when something stands on a square that it sweeps. The refusal has just those squares, and is always for the part that's held, as the poles lie now.
 - The swept squares include every one that the middle of a moving square goes over. That's proved for the angles of right triangles with whole-number sides, which come as close as you like to any angle.
 - A swing counts as one move, a refused one changes nothing, and undoing one puts the game back as it was. The counted moves always lead from the level's start to where the poles lie now.
+- Undoing any number of swings and then redoing as many leaves the game exactly as it was, with its poles and its move count.
+- A redo makes the last swing that was undone, which always has room. It counts as one move, and its hinge and side are then held. With nothing to redo, or while a restarted attempt is kept, it changes only what the screen is given to say, and on a packed bag not even that.
+- Undone swings wait until a new swing is made or you go to another level, and nothing else in play loses them. That they're gone after a quit is only tested.
 - Restarting a game that has moves and then undoing leaves it exactly as it was, with the same hinge and side held. Each level keeps that attempt until it's brought back or a swing is made there, and nothing else loses it.
-- Picking a hinge or a side, or asking for a hint, moves nothing. Swings are ignored while the bag is packed, and going to another level leaves every level's game, kept attempt and best as they were.
+- Picking a hinge or a side, or asking for a hint, moves nothing. New swings are ignored while the bag is packed, and going to another level leaves every level's game, kept attempt and best as they were.
 - There's a score exactly when every pole is wholly inside the bag, and it gives the true difference from the known route's length.
 - On the known route, a hint is its next swing, which has room. Off it, a hint is the fewest moves to undo to get back.
-- Asking for a hint marks the game as hinted, unless the bag is packed. Swinging and undoing leave the mark, a restart clears it, and an attempt that's brought back has the one that it had.
-- A level's best changes only when a swing packs the bag there. It's then the better of that packing and the old best, so it never gets worse.
+- Asking for a hint marks the game as hinted, unless the bag is packed. Swinging, undoing and redoing leave the mark, a restart clears it, and an attempt that's brought back has the one that it had.
+- A level's best changes only when a swing, new or redone, packs the bag there. It's then the better of that packing and the old best, so it never gets worse.
 - The save that's made from any state of play reads back from its bytes, and resumes with every level's game, kept attempt and best as they were, on the same level, with the same hinge and side held. When it's written, and that it reaches the disk, are only tested.
 - A write replaces only a missing or empty file, or one that it has just read and found to have the checksum of a save that this copy resumed from or wrote. So a save that can't be resumed isn't replaced, unless a 64-bit checksum matches by chance, or it's put there in the instant before a write.
 - Opening the list, moving in it and going back change nothing else.
@@ -62,7 +66,7 @@ Every level starts with each pole at least partly outside the bag, and its known
 
 - **The sweep.** That an arc takes in no square that it doesn't touch is tested against trigonometry. So is that the pole between the middles of two squares sweeps nothing more.
 - **The levels.** That one is always found, that its poles fill the bag, and that in the early levels they start partly in place. Levels 1 to 14 and three later ones are pinned by checksums, so that a number keeps its level from one version to the next.
-- **The screen.** The tests read it back, and compare it with the game: the red squares and the words for them, the swept area, the bag and its outline, the poles and hinges, the landing lines' letters, a swing as it passes, the count, the score, the best, the hints and their mark, the offer to undo a restart, and "Not saved". They check that the verdict shows whole in windows from the smallest up, for games of up to 10,002 moves. They also reduce it to 16 colors, and check that only blockers are red and that nothing vanishes into its background.
+- **The screen.** The tests read it back, and compare it with the game: the red squares and the words for them, the swept area, the bag and its outline, the poles and hinges, the landing lines' letters, a swing as it passes, the count, the score, the best, the hints and their mark, the offer to undo a restart, a redone swing, "There's nothing to redo." and "Not saved". They check that the verdict shows whole in windows from the smallest up, for games of up to 10,002 moves. They also reduce it to 16 colors, and check that only blockers are red and that nothing vanishes into its background.
 - **The list.** Which levels it has, what its rows and heading say, its scrolling, and that it fits 54 by 17.
 - **Saving.** The real program is run on a simulated machine through quits, signals, kills, power cuts, a full or failing disk, a damaged save and a second copy. A sample save is found to be damaged if it's cut anywhere, or has any one byte changed.
 - **The keys,** including which hinge and side they pick, their capitals, the ways that common terminals send them, and a window that's too small.
@@ -74,8 +78,8 @@ Every level starts with each pole at least partly outside the bag, and its known
 | grid, pole, camp | The geometry of a quarter turn, the poles, and the rules for a swing |
 | proofs/grid | Why an arc has no gaps, and so can't slip past the fence |
 | packing, level, scenery | Packing a bag, unfolding it, and placing the obstacles |
-| game, best, app | Moves, undo, score, hints and bests, the hinge that the player holds, and the attempt that a restart keeps |
+| game, best, app | Moves, undo, score, hints and bests, the hinge that the player holds, the swings that wait to be redone, and the attempt that a restart keeps |
 | save, save_file, autosave | A save's bytes, its file and lock, and the task that writes it |
 | board, level_list, view, main | Drawing the campsite and the list, the screen and its keys, and the terminal |
 
-src/saving.tests has the runs on a simulated machine. test/run.stet plays the built program on a pseudo-terminal, with saves in a temporary folder. It kills it, closes its terminal, and checks that it starts within two seconds with 200 levels packed or a game of 10,002 moves.
+src/saving.tests has the runs on a simulated machine. test/run.stet plays the built program on a pseudo-terminal, with saves in a temporary folder. It kills it, closes its terminal, and checks that it starts within two seconds with 200 levels packed or a game of 10,002 moves. It also undoes and redoes a whole game of 2,012 moves.
