@@ -43,18 +43,18 @@ If the save is damaged or unreadable, or another copy is playing on it, the game
 - The swept squares include every one that the middle of a moving square goes over. That's proved for the angles of right triangles with whole-number sides, which come as close as you like to any angle.
 - A swing counts as one move, a refused one changes nothing, and undoing one puts the game back as it was. The counted moves always lead from the level's start to where the poles lie now.
 - Undoing any number of swings and then redoing as many leaves the game exactly as it was, with its poles and its move count.
-- A redo makes the last swing that was undone, which always has room. It counts as one move, and its hinge and side are then held. With nothing to redo, or while a restarted attempt is kept, it changes only what the screen is given to say, and on a packed bag not even that.
+- A redo makes the last swing that was undone, which always has room. It counts as one move, and its hinge and side are then held. With nothing to redo, or while a restarted attempt is kept, it changes nothing but the message. On a packed bag it changes nothing at all.
 - Undone swings wait until a new swing is made or you go to another level, and nothing else in play loses them. That they're gone after a quit is only tested.
 - Restarting a game that has moves and then undoing leaves it exactly as it was, with the same hinge and side held. Each level keeps that attempt until it's brought back or a swing is made there, and nothing else loses it.
 - Picking a hinge or a side, or asking for a hint, moves nothing. New swings are ignored while the bag is packed, and going to another level leaves every level's game, kept attempt and best as they were.
 - There's a score exactly when every pole is wholly inside the bag, and it gives the true difference from the known route's length.
 - On the known route, a hint is its next swing, which has room. Off it, a hint is the fewest moves to undo to get back.
-- Asking for a hint marks the game as hinted, unless the bag is packed. Swinging, undoing and redoing leave the mark, a restart clears it, and an attempt that's brought back has the one that it had.
+- Asking for a hint marks the game as hinted, unless the bag is packed. Swinging, undoing and redoing leave the mark, a restart clears it, and an attempt that's brought back has the one that it had. The mark belongs to the game and not to its swings, so hinted swings that are all undone, and then redone after a restart, count as unhinted.
 - A level's best changes only when a swing, new or redone, packs the bag there. It's then the better of that packing and the old best, so it never gets worse.
-- The save that's made from any state of play reads back from its bytes, and resumes with every level's game, kept attempt and best as they were, on the same level, with the same hinge and side held. When it's written, and that it reaches the disk, are only tested.
-- A write replaces only a missing or empty file, or one that it has just read and found to have the checksum of a save that this copy resumed from or wrote. So a save that can't be resumed isn't replaced, unless a 64-bit checksum matches by chance, or it's put there in the instant before a write.
+- Resuming from a save gives back every level's game, kept attempt and best, and puts you on the same level, with the same hinge and side held. Getting your latest play into the file, and loading that file at a start, are only tested.
+- The game overwrites only an empty file, or a save that it has itself loaded or written since it started. So it leaves a damaged save alone, but can overwrite a backup that you put back during play. It checks the file by a 64-bit checksum just before each write, so it could miss a chance match, or a change in that last instant.
 - Opening the list, moving in it and going back change nothing else.
-- At rest or after a refusal, each square of the bag's outline that has no pole or obstacle on it is given its own marks, or at rest a key's letter. Which marks those are, and painting them on the screen, are only tested.
+- The lines that show where a swing would land never hide the bag's outline, except by their letters a and d. Nor does the picture of a refused swing. The outline's own marks, and painting them on the screen, are only tested.
 
 Apart from that last one, the proofs end at the game's state, the actions on it and its save, so they don't cover the keys or the screen. They're about actions that finish, and don't rule out a panic.
 
