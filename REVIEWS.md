@@ -36,3 +36,33 @@ NOTES.md allows both of these, so they aren't counted as bugs.
 
 - **Should r end the wait for undone swings?** This is the open question in NOTES.md. I packed level 12 by hints alone, and pressed u 12 times, r, and y 12 times. "Best 12 hinted" became "Best 12", and the list counted it as unhinted. That takes no memory of the route, works by holding down keys, and can't be taken back, since a best never gets worse.
 - **Should q write a save that was removed during play?** Press d, Tab and d, wait a second, remove the save, and press q. It exits with 0 and writes nothing, so every game and best is gone. NOTES.md promises a write only at the next change, but also says that q loses nothing.
+
+## 2027-01-07, at 435c1de
+
+This one looked where the last didn't: at the levels, the terminal, and a slow or failing disk. I found one more bug in saving, which needs a disk that stalls, and none in the puzzle. The code hasn't changed, so the three above are still open.
+
+### What I tried
+
+The levels came from the generator, by a caller that isn't committed. The rest was on the built program, on a pseudo-terminal.
+
+- Levels 1 to 90,000 and the 10,001 highest, against a model that sweeps the whole pole by trigonometry. Each was made within 14 ms, and its route had room and filled the bag exactly.
+- A search of levels 1 to 6 and 9, which found no route shorter than the known one. I played six other routes that it found, and each won.
+- The landing lines, their letters and the outline without color, for all 658 hinges and sides at the starts of levels 1 to 30.
+- Ctrl-Z followed by fg, bg, a kill, a second copy or closing the terminal. Ignored hangups, stopped output, pipes in place of the terminal, other values of TERM, pastes, terminal replies, function keys, and keys typed behind q.
+- 150 kills timed around a write, none of which damaged the save. Failing syncs, renames and locks, a limit on file size, and a lock file that's removed during play. Each write that couldn't be made showed "Not saved".
+- A save from before redo was added, and odd values of HOME and XDG_STATE_HOME.
+- 1,000 packed levels and a game of 10,000 moves in one save. A key took 7 ms and a start 3 seconds, at five times the levels that the two-second limit was set for.
+
+I ran as root, so I didn't try files that the player may not read or write.
+
+### Bugs
+
+1. **While a write is stuck, the screen never says "Not saved", and closing the terminal loses all play since it stuck.**
+   - Input: start `tmp/main --save games/s` with no save. In another terminal, stall its disk as a lost network drive would, with `strace -f -e trace=fsync -e inject=fsync:delay_enter=30s:when=1 -p PID`. Press d, Tab and d, wait ten seconds, and close the game's terminal. Start again once the game has ended.
+   - Right answer: the screen says "Not saved" during those ten seconds, or else the packing is there at the next start. NOTES.md says "While the save can't be written, every screen says "Not saved"", that closing the terminal loses nothing, and that being killed loses at most the last two seconds.
+   - What it did: it showed "Best 2" and no warning. The next start had 0 moves and no best. A kill lost the same. With every sync taking 6 seconds, closing the terminal straight after the packing lost it too, but with 4 seconds it didn't. q waits for the disk, and lost nothing.
+
+### For the owner to decide
+
+- **Should a relative XDG_STATE_HOME be ignored?** The XDG standard says so, but README.md doesn't promise it. With `XDG_STATE_HOME=state`, I packed level 1 and quit, and a start from another folder had no moves and no best. Each folder gets a save of its own.
+- **Should SIGTERM end a game whose terminal has stopped taking output?** With output stopped during a swing, the game was still running ten seconds after SIGTERM or SIGHUP, though it allows itself five. Closing the terminal did end it, and nothing was lost.
