@@ -767,6 +767,29 @@ test "undone swings wait with a restarted attempt, and y doesn't lose that" {
   expect has_nothing_to_redo("d\tdurd", 1)
 }
 
+test "r with no moves ends the wait, so a hinted packing can't be redone as an unhinted one" {
+  redone = "hdhduuryy"
+  expect words_on(settled(redone)).ends_with(nothing_to_redo) and best_after(redone) == "2 hinted"
+  expect settled(redone).text().contains("Moves        0\n")
+  expect has_nothing_to_redo("{redone}dur", 0)
+  expect best_after("{redone}duryd\td") == "2"
+}
+
+test "the same goes for level 12, packed by its hints" {
+  far = level.generate(12)
+  hints = far.route.map(swing => "h{board.key_for(swing.turn)}").join("")
+  screen = frame_after("{hints}{"u".repeat(12)}r{"y".repeat(12)}", far).text()
+  expect screen.contains("Moves        0\n") and screen.contains("Best         12 hinted\n")
+}
+
+test "hinted swings wait behind a kept attempt through a second r, and stay hinted" {
+  expect words_on(settled("hdhdurry"))
+    .ends_with("{nothing_to_redo} u brings your attempt back, until you make a swing.")
+  expect words_on(settled("hdhdurryuy"))
+    .contains("Packed in 2 moves with hints, the same as the known route.")
+  expect best_after("hdhdurryuy") == "2 hinted"
+}
+
 test "y doesn't redo a restart" { expect has_nothing_to_redo("dru", 1) }
 
 test "undoing too often loses nothing, and a redone swing can be undone again" {
