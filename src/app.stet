@@ -76,6 +76,12 @@ pub type App {
   claim can_bring_back(@kept, @game)
   // A redo is never refused.
   claim can_redo(if @kept is some(attempt) { attempt.game.camp } else { @game.camp }, @undone)
+  // A swing that was made in a hinted game never waits to be redone in an unhinted one.
+  claim every method {
+    if (old self).game_to_redo_in().is_hinted and not @undone.is_empty() {
+      @game_to_redo_in().is_hinted
+    }
+  }
   claim every number, left in @set_aside { number != @game.level.number and left.is_on(number) }
   // Nothing that the player does on one level touches another.
   claim every method except [change_level, open_level, open_chosen] {
@@ -101,6 +107,11 @@ pub type App {
   claim every method except [swing, redo, change_level, open_level, open_chosen] {
     @best == old @best
   }
+
+// The game that the undone swings follow on from.
+spec fn App.game_to_redo_in(self) -> Game {
+  if @kept is some(attempt) { attempt.game.value } else { @game }
+}
 
 spec fn Progress.is_on(self, number: level.Number) -> Bool {
   @game.level.number == number and can_bring_back(@kept, @game)
