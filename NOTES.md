@@ -1,8 +1,5 @@
 # Notes
 
-## Open questions
-- **Should r end the wait for undone swings?** The ticket ends it only at a swing with a or d, another level or a quit, so r doesn't. If r drops moves, the undone swings wait with that attempt, and y has nothing to redo until u brings it back. With no moves made, y still redoes them after r. Since r clears the hinted mark, a hinted packing that's all undone, restarted and redone then counts as unhinted, just as it would if it were played again from memory.
-
 ## Rules that must always hold
 1. A pole never stretches, shrinks, comes apart or bends between its hinges.
 2. Nothing swings through anything. A swing is refused if something is in the area that it sweeps, even when it would land clear, and it's never refused otherwise.
@@ -17,6 +14,7 @@
 11. A level's best is the best packing that I've really made there, and nothing that I do makes it worse.
 12. A save that can't be read is never changed.
 13. Undoing any number of swings and then redoing as many leaves the poles and my move count as they were.
+14. A swing that I made in a hinted game is never redone into an unhinted one.
 
 ## Other rules
 - A pole is a thin line through the middle of its squares, and a swing sweeps each square that the line passes over.
@@ -33,7 +31,8 @@
 - Each level keeps its own attempt, until it's brought back or a swing is made on that level. Nothing else loses it, not even a refused swing or a second r.
 - With no moves made, r goes back to the first hinge, clears the hinted mark and keeps no new attempt.
 - y makes again the last swing that u took back, and then the others in the order that they were first made. It never redoes a restart. A redone swing is shown, counted and undone like any other, can pack the bag and set a best, and leaves its hinge and side held.
-- Undone swings wait until I make a swing with a or d, go to another level or quit, and they aren't saved. Nothing else loses them, not even a refused swing, or p on level 1.
+- Undone swings wait until I make a swing with a or d, press r with no moves made, go to another level or quit, and they aren't saved. Nothing else loses them, not even a refused swing, or p on level 1.
+- If r drops moves, the undone swings wait behind that attempt, even through a second r, and y has nothing to redo until u brings it back.
 - With nothing to redo, y says "There's nothing to redo." and changes nothing else. On a packed bag the verdict stays instead.
 - Hints and undo cost no moves. Off the known route, a hint gives the fewest moves to undo to get back to it.
 - A game is hinted once h has shown any hint in it, even one that only says to undo. On a packed bag h shows none. Undoing or redoing swings leaves the mark, and r always clears it.

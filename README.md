@@ -20,7 +20,7 @@ It needs a terminal that shows UTF-8, and 80 by 24 fits every level.
 | Space | Switch which side swings. That side is yellow, in double lines |
 | a, d | Swing counterclockwise or clockwise. Faint lines, marked a and d, show where each would land |
 | u or Backspace | Undo a swing or a restart |
-| y | Redo a swing that u took back. Undone swings wait until you swing with a or d, go to another level or quit |
+| y | Redo a swing that u took back. Undone swings wait until you swing with a or d, restart with no moves made, go to another level or quit |
 | r | Restart the level. Until you swing again, u brings the whole attempt back |
 | h | Show the known route's next swing. That costs no moves, but the game is hinted until r begins another |
 | l | List the levels, with your bests. Up and Down choose one, Enter opens it, and l or Esc goes back |
@@ -44,12 +44,12 @@ If the save is damaged or unreadable, or another copy is playing on it, the game
 - A swing counts as one move, a refused one changes nothing, and undoing one puts the game back as it was. The counted moves always lead from the level's start to where the poles lie now.
 - Undoing any number of swings and then redoing as many leaves the game exactly as it was, with its poles and its move count.
 - A redo makes the last swing that was undone, which always has room. It counts as one move, and its hinge and side are then held. With nothing to redo, or while a restarted attempt is kept, it changes nothing but the message. On a packed bag it changes nothing at all.
-- Undone swings wait until a new swing is made or you go to another level, and nothing else in play loses them. That they're gone after a quit is only tested.
+- Undone swings wait until a new swing is made, you go to another level, or you restart with no moves made and no attempt kept. Nothing else in play loses them. That they're gone after a quit is only tested.
 - Restarting a game that has moves and then undoing leaves it exactly as it was, with the same hinge and side held. Each level keeps that attempt until it's brought back or a swing is made there, and nothing else loses it.
 - Picking a hinge or a side, or asking for a hint, moves nothing. New swings are ignored while the bag is packed, and going to another level leaves every level's game, kept attempt and best as they were.
 - There's a score exactly when every pole is wholly inside the bag, and it gives the true difference from the known route's length.
 - On the known route, a hint is its next swing, which has room. Off it, a hint is the fewest moves to undo to get back.
-- Asking for a hint marks the game as hinted, unless the bag is packed. Swinging, undoing and redoing leave the mark, a restart clears it, and an attempt that's brought back has the one that it had. The mark belongs to the game and not to its swings, so hinted swings that are all undone, and then redone after a restart, count as unhinted.
+- Asking for a hint marks the game as hinted, unless the bag is packed. Swinging, undoing and redoing leave the mark, a restart clears it, and an attempt that's brought back has the one that it had. A swing that was made in a hinted game is never redone into an unhinted one.
 - A level's best changes only when a swing, new or redone, packs the bag there. It's then the better of that packing and the old best, so it never gets worse.
 - Resuming from a save gives back every level's game, kept attempt and best, and puts you on the same level, with the same hinge and side held. Getting your latest play into the file, and loading that file at a start, are only tested.
 - The game overwrites only an empty file, or a save that it has itself loaded or written since it started. So it leaves a damaged save alone, but can overwrite a backup that you put back during play. It checks the file by a 64-bit checksum just before each write, so it could miss a chance match, or a change in that last instant.

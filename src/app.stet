@@ -92,7 +92,7 @@ pub type App {
     identical(@kept, old @kept)
   }
   // Undone swings wait through all else that's done on their level, and are lost on leaving it.
-  claim every method except [swing, undo, redo] {
+  claim every method except [swing, undo, redo, restart] {
     if @game.level.number == (old @game).level.number {
       @undone == old @undone
     } else {
@@ -387,7 +387,15 @@ pub fn App.restart(edit self) {
     @kept is some(attempt) and identical(attempt.game.value, before) and attempt.grip == old @grip
   }
 
+  // Undone swings go on waiting only behind a kept attempt.
+  claim if before.moves.is_empty() and old @kept is none {
+    @undone.is_empty()
+  } else {
+    @undone == old @undone
+  }
+
   if not @game.moves.is_empty() { @kept = Attempt { game: Frozen.of(@game), grip: @grip } }
+  if @kept is none { @undone.clear() }
   @game.restart()
   @grip = grips(@game.camp)[0]
   @news = :nothing

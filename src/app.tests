@@ -178,6 +178,8 @@ test "play on two levels, with quits between, agrees with a plain history of eac
       :restart => {
         if history.positions.size > 1 {
           history.dropped = (history.positions, app.grip, history.is_hinted)
+        } else if history.dropped is none {
+          history.undone.clear()
         }
 
         history.is_hinted = false

@@ -190,6 +190,7 @@ test "any keys leave a count of the swings made and not undone" (choices: List<u
     }
 
     if key == "r" { mark = "" }
+    if key == "r" and dropped.is_empty() { undone.clear() }
     if key == "u" and not dropped.is_empty() { mark = dropped_mark }
     if key == "u" and positions.size > 1 { undone.push(positions.remove(positions.size - 1)) }
     if key == "y" and dropped.is_empty() and undone.pop() is some(poles) { positions.push(poles) }
@@ -735,8 +736,8 @@ test "a redone swing's hinge and side are held, whatever was held before" {
   expect read_board(settled("dua\t llYa")) == read_board(settled(""))
 }
 
-test "undone swings wait through any key that makes no swing and stays on the level" {
-  between = each("\t", " ", "\x1b[C", "a", "u", "p", "\r", "r", "l\r", "l{down_key}\x1b")
+test "undone swings wait through any key but r that makes no swing and stays on the level" {
+  between = each("\t", " ", "\x1b[C", "a", "u", "p", "\r", "l\r", "l{down_key}\x1b")
   var app = App.new(level.generate(1)), session = ui.Session.new((80, 24))
   _ = press(edit session, edit app, "du{between}")
 
