@@ -1,7 +1,7 @@
 // These tests start the real main again and again on a simulated machine, which keeps its disk.
 import extra/tui
 import server/scenarios {
-  HostProcess, becomes_true, consistently, power_loss, read_file_bytes, set_disk_fault,
+  HostProcess, becomes_true, consistently, power_loss, read_file_bytes, remove_file, set_disk_fault,
   start_command, wait, write_file,
 }
 import ./main
@@ -239,5 +239,65 @@ test "looking at a save changes nothing, so it needs no write" {
     quit_after(begin("Level 1"), "d")
     set_disk_fault(:full, optional: true)
     quit_after(begin("Moves        1"), "ll")
+  })
+}
+
+const on_games = "--save games/s"
+
+// Starts with no save at games/s, packs level 1, and gives that a second to be written.
+fn pack_it() -> HostProcess {
+  player = begin("Moves        0", on_games)
+  press(player, "d\td", "Best         2\n")
+  wait(1s)
+  player
+}
+
+fn games_save() -> List<u8> { read_file_bytes("games/s") else panic("there's no save") }
+
+fn another_games_save() -> List<u8> {
+  quit_after(begin("Level 5", "--save other --level 5"), "")
+  read_file_bytes("other") else panic("there's no other save")
+}
+
+fn says_why_unsaved(player: HostProcess) -> Bool {
+  player.terminal_output().contains("your game isn't saved: games/s: ")
+}
+
+test "quitting says so if the save was cut short or replaced, even with nothing done since" {
+  at_home(() => {
+    player = pack_it()
+    changed = if each(true, false) { copy games_save()[..9] } else { another_games_save() }
+    write_file("games/s", changed)
+    player.type_text(each("q", "\x03"))
+    expect player.wait_for_exit(1s) == 1 and says_why_unsaved(player)
+    expect games_save() == changed
+  })
+}
+
+test "leaving writes a removed or emptied save again, even with nothing done since" {
+  at_home(() => {
+    player = pack_it()
+    if each(true, false) {
+      remove_file("games/s")
+      quit_after(player, "")
+    } else {
+      write_file("games/s", "")
+      player.signal(:hup)
+      expect player.wait_for_exit(1s) == 129
+    }
+
+    expect screen(begin("Packed in 2 moves", on_games)).contains("Best         2\n")
+  })
+}
+
+test "a save that's replaced by an exact copy of itself hasn't changed" {
+  at_home(() => {
+    player = pack_it()
+    exact = games_save()
+    remove_file("games/s")
+    write_file("games/s", exact)
+    press(player, "n", "Level 2")
+    expect consistently(1s, () => not screen(player).contains("Not saved"))
+    quit_after(player, "")
   })
 }
