@@ -4,6 +4,8 @@ import server/scenarios {
   HostProcess, becomes_true, consistently, power_loss, read_file_bytes, remove_file, set_disk_fault,
   start_command, wait, write_file,
 }
+import ./app { App }
+import ./level
 import ./main
 import ./save
 
@@ -299,5 +301,116 @@ test "a save that's replaced by an exact copy of itself hasn't changed" {
     press(player, "n", "Level 2")
     expect consistently(1s, () => not screen(player).contains("Not saved"))
     quit_after(player, "")
+  })
+}
+
+table Key | text: Str {
+  swing   | "d"
+  pick    | "\t"
+  restart | "r"
+  next    | "n"
+}
+
+// What something other than the game does to the save.
+type Meddling = remove | empty | cut_short | replace | copy_exactly
+
+type Step = press(Key) | meddle(Meddling)
+type Steps = List<Step> where it.size <= 12
+
+table Leaving | exit_code: Int | exit_code_if_unsaved: Int {
+  quit        | 0              | 1
+  ctrl_c      | 130            | 1
+  end_input   | 130            | 1
+  hang_up     | 129            | 129
+  terminate   | 143            | 143
+}
+
+// A plain account of a sitting: the play so far, what the game last left in the save, and what's
+// there now, which is nothing if it's missing.
+data Sitting { app: App, left: List<u8>, there: List<u8>, is_behind: Bool = false }
+
+fn Sitting.is_changed(self) -> Bool { not @there.is_empty() and @there != @left }
+
+fn Sitting.press(edit self, player: HostProcess, key: Key) {
+  before = @app.saved()
+  match key {
+    :swing => @app.swing(:clockwise)
+    :pick => @app.pick_along(1)
+    :restart => @app.restart()
+    :next => @app.change_level(1)
+  }
+
+  if @app.saved() != before { @is_behind = true }
+  player.type_text(key.text)
+}
+
+fn Sitting.meddle(edit self, meddling: Meddling) {
+  @there = match meddling {
+    :remove | :empty => []
+    :cut_short => copy @left[..9]
+    :replace => save.encode(App.new(level.generate(40)).saved())
+    :copy_exactly => @left
+  }
+
+  remove_file("games/s")
+  if meddling is not :remove { write_file("games/s", @there) }
+}
+
+// Expects the save to have all of the play, unless something else has changed it.
+fn Sitting.expect_saved_if_unchanged(edit self) {
+  if @is_changed() {
+    expect games_save() == @there
+  } else {
+    expect save.decode(games_save()) == @app.saved()
+    (@left, @there, @is_behind) = (games_save(), games_save(), false)
+  }
+}
+
+fn leave(player: HostProcess, leaving: Leaving) -> Int? {
+  match leaving {
+    :quit => player.type_text("q")
+    :ctrl_c => player.type_text("\x03")
+    :end_input => player.close_input()
+    :hang_up => player.signal(:hup)
+    :terminate => player.signal(:term)
+  }
+
+  player.wait_for_exit(1s)
+}
+
+test "whatever is done to the save, it ends up whole, or else it's left alone and the game says so" (
+  steps: Steps,
+  leaving: Leaving,
+  is_resumed: Bool,
+) {
+  set_time_limit(120s)
+  at_home(() => {
+    if is_resumed { quit_after(begin("Level 1", on_games), "") }
+    player = begin("Level 1", on_games)
+    wait(1s)
+    var sitting = Sitting {
+      app: App.new(level.generate(1)),
+      left: games_save(),
+      there: games_save(),
+    }
+
+    for step in steps {
+      match step {
+        :press(key) => sitting.press(player, key)
+        :meddle(meddling) => sitting.meddle(meddling)
+      }
+
+      wait(1s)
+      if sitting.is_behind { sitting.expect_saved_if_unchanged() }
+
+      // The screen needn't notice a change to the save until there's something to write.
+      if sitting.is_behind or not sitting.is_changed() {
+        expect screen(player).contains("Not saved") == sitting.is_behind
+      }
+    }
+
+    exit_code = if sitting.is_changed() { leaving.exit_code_if_unsaved } else { leaving.exit_code }
+    expect leave(player, leaving) == exit_code and says_why_unsaved(player) == sitting.is_changed()
+    sitting.expect_saved_if_unchanged()
   })
 }
