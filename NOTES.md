@@ -15,6 +15,7 @@
 12. A save that can't be read is never changed.
 13. Undoing any number of swings and then redoing as many leaves the poles and my move count as they were.
 14. A swing that I made in a hinted game is never redone into an unhinted one.
+15. If q exits with 0, the save holds every game, kept attempt and best as I left them.
 
 ## Other rules
 - A pole is a thin line through the middle of its squares, and a swing sweeps each square that the line passes over.
@@ -48,4 +49,4 @@
 - q, Ctrl-C and closing the terminal lose nothing. Being killed loses at most the last two seconds, and never damages the save.
 - A start exits with 1, naming the file, if the save is damaged or unreadable, or another copy is playing on it. A missing or empty save starts afresh, and its folder is made if that's missing too.
 - While the save can't be written, every screen says "Not saved", and it's tried again several times a second. Quitting unsaved says why and exits with 1, also by Ctrl-C. After a signal it says why, and still ends by that signal.
-- If something else changes the save during play, it's left as it is, and the game is "Not saved". If it's removed or emptied, the next change writes it again.
+- If something else changes the save during play, it's left as it is, and the game is "Not saved". If it's removed or emptied, it's written again. The game finds out at my next change, or when I leave in any way short of a kill, even if I've done nothing since.

@@ -35,6 +35,8 @@ The game saves itself as you play, in `$XDG_STATE_HOME/tentbag/save`, or `~/.loc
 
 If the save is damaged or unreadable, or another copy is playing on it, the game says which and exits with 1, and the save stays as it is. If it can't be written, play goes on, and the screen says "Not saved" until it has been. Quitting before then says why, and exits with 1.
 
+The game looks at the save at each change, and once more when you leave. If it has been removed or emptied, it's written again. If something else has changed it, it's left alone, and the game is "Not saved" until you remove that file.
+
 ## What's proved
 
 - A pole stays in one piece and bends only at its hinges. A swing turns just the chosen side of the chosen pole, and every segment keeps its length.

@@ -16,6 +16,7 @@ pub const status_changed = tasks.Notify.new()
 
 pub shared port Autosave = Outbox {
   offer,
+  note_change,
   unsaved,
   note_write,
   is_behind,
@@ -42,6 +43,10 @@ pub fn Outbox.offer(edit self, take save: Save) {
   if @latest is some(latest) and latest.value == save { return }
 
   @latest = Frozen.of(save)
+  @note_change()
+}
+
+fn Outbox.note_change(edit self) {
   @offered += 1
   changed.wake_all()
 }
@@ -68,8 +73,8 @@ pub fn Outbox.close(edit self) {
 
 fn Outbox.is_closed(self) -> Bool { @has_closed }
 
-// Writes what's offered until the outbox is closed or the task is canceled, and then writes what's
-// left. Returns why that couldn't be done, if it couldn't.
+// Writes what's offered until the outbox is closed or the task is canceled, and then makes sure
+// that the file has all of it. Returns why that couldn't be done, if it couldn't.
 pub fn keep_saving(edit file: SaveFile) -> save_file.Trouble? {
   while not Autosave.is_closed() and not tasks.is_canceled() {
     _ = write_unsaved(edit file)
@@ -77,7 +82,12 @@ pub fn keep_saving(edit file: SaveFile) -> save_file.Trouble? {
     _ = changed.wait_until(() => Autosave.is_closed() or Autosave.is_behind())
   }
 
-  as_cleanup(() => write_unsaved(edit file))
+  // The check comes after the write, since the file may be touched while that waits for the disk.
+  as_cleanup(() => {
+    _ = write_unsaved(edit file)
+    if not file.is_as_left() { Autosave.note_change() }
+    write_unsaved(edit file)
+  })
 }
 
 fn write_unsaved(edit file: SaveFile) -> save_file.Trouble? {

@@ -79,6 +79,15 @@ fn is_there(path: Path) -> Bool {
   true
 }
 
+// Returns false if the save has been removed, emptied or changed, or can't be read.
+pub fn SaveFile.is_as_left(self) -> Bool {
+  claim never uses files except [read]
+
+  place = @place else return false
+  snapshot = read(place.file) catch _ { return false }
+  snapshot.bytes is some(found) and @own.has(checksum(found))
+}
+
 // Replaces the whole file, or else leaves it as it was.
 pub fn SaveFile.write(edit self, saved: Save) {
   claim never uses files except [take_lock, read, Snapshot.replace_if_unchanged]
