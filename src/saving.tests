@@ -304,6 +304,31 @@ test "a save that's replaced by an exact copy of itself hasn't changed" {
   })
 }
 
+test "a backup that's put back during play is left alone, until it's removed" {
+  at_home(() => {
+    quit_after(begin("Moves        0", on_games), "d")
+    backup = games_save()
+    player = begin("Moves        1", on_games)
+    press(player, "\td", "Best         2\n")
+    wait(1s)
+    write_file("games/s", backup)
+    press(player, "n", "Not saved")
+
+    if each(true, false) {
+      player.type_text("q")
+      expect player.wait_for_exit(1s) == 1 and games_save() == backup
+      expect not screen(begin("Moves        1\n", on_games)).contains("Best")
+    } else {
+      remove_file("games/s")
+      expect becomes_true(1s, () => not screen(player).contains("Not saved"))
+      quit_after(player, "")
+      expect_level_2_after_packing()
+    }
+  })
+}
+
+fn expect_level_2_after_packing() { press(begin("Level 2", on_games), "p", "Best         2\n") }
+
 table Key | text: Str {
   swing   | "d"
   pick    | "\t"
