@@ -97,6 +97,14 @@ pub fn SaveFile.write(edit self, saved: Save) {
     if snapshot.bytes is some(found) { found.is_empty() or (old @own).has(checksum(found)) }
   }
 
+  // Once a write has worked, any earlier save is someone else's change.
+  spec written = checksum(save.encode(saved))
+  claim if succeeds {
+    every sum: u64 { @own.has(sum) == (sum == written) }
+  }
+
+  claim every sum in @own { sum == written or (old @own).has(sum) }
+
   place = @place else fail Trouble { message: "neither XDG_STATE_HOME nor HOME is set" }
   {
     if @lock is none { @lock = take_lock(place) }

@@ -70,6 +70,19 @@ test "a write that fails at any step doesn't stop the next" {
   expect saved_level() == 6
 }
 
+test "whichever step of a write fails, only what it left in the file is the game's own" {
+  var (file, _) = open(place())
+  file.write(on_level(3))
+  Fs.failing_changes = [Fs.changes_tried + each(0..7)]
+  file.write(on_level(4)) catch _ {}
+  Fs.failing_changes = []
+
+  (left, put_back) = (saved_level(), each<level.Number>(3, 4))
+  io.save("state/save", save.encode(on_level(put_back)))
+  file.write(on_level(5)) catch _ {}
+  expect saved_level() == if put_back == left { 5 } else { put_back }
+}
+
 test "a copy that started without the lock never overwrites another's play" {
   io.save("state", "a file is in the folder's way")
   var (late, _) = open(place())

@@ -337,7 +337,10 @@ table Key | text: Str {
 }
 
 // What something other than the game does to the save.
-type Meddling = remove | empty | cut_short | replace | copy_exactly
+type Meddling = remove | empty | cut_short | replace | copy_exactly | put_back(Age)
+
+// How many of the game's writes ago a backup was made.
+type Age = Int where 1 <= it <= 3
 
 type Step = press(Key) | meddle(Meddling)
 type Steps = List<Step> where it.size <= 12
@@ -350,11 +353,13 @@ table Leaving | exit_code: Int | exit_code_if_unsaved: Int {
   terminate   | 143            | 143
 }
 
-// A plain account of a sitting: the play so far, what the game last left in the save, and what's
-// there now, which is nothing if it's missing.
-data Sitting { app: App, left: List<u8>, there: List<u8>, is_behind: Bool = false }
+// A plain account of a sitting: the play so far, each save that the game has left, and what's there
+// now, which is nothing if it's missing.
+data Sitting { app: App, left: List<List<u8>>, there: List<u8>, is_behind: Bool = false }
 
-fn Sitting.is_changed(self) -> Bool { not @there.is_empty() and @there != @left }
+fn Sitting.backup(self, age: Size) -> List<u8> { @left[max(@left.size - 1 - age, 0)] }
+
+fn Sitting.is_changed(self) -> Bool { not @there.is_empty() and @there != @backup(0) }
 
 fn Sitting.press(edit self, player: HostProcess, key: Key) {
   before = @app.saved()
@@ -372,9 +377,10 @@ fn Sitting.press(edit self, player: HostProcess, key: Key) {
 fn Sitting.meddle(edit self, meddling: Meddling) {
   @there = match meddling {
     :remove | :empty => []
-    :cut_short => copy @left[..9]
+    :cut_short => copy @backup(0)[..9]
     :replace => save.encode(App.new(level.generate(40)).saved())
-    :copy_exactly => @left
+    :copy_exactly => @backup(0)
+    :put_back(age) => @backup(age)
   }
 
   remove_file("games/s")
@@ -387,7 +393,8 @@ fn Sitting.expect_saved_if_unchanged(edit self) {
     expect games_save() == @there
   } else {
     expect save.decode(games_save()) == @app.saved()
-    (@left, @there, @is_behind) = (games_save(), games_save(), false)
+    (@there, @is_behind) = (games_save(), false)
+    @left.push(@there)
   }
 }
 
@@ -403,19 +410,15 @@ fn leave(player: HostProcess, leaving: Leaving) -> Int? {
   player.wait_for_exit(1s)
 }
 
-test "whatever is done to the save, it ends up whole, or else it's left alone and the game says so" (
-  steps: Steps,
-  leaving: Leaving,
-  is_resumed: Bool,
-) {
-  set_time_limit(120s)
+// Expects the save to end up whole, or else to be left alone with the game saying so.
+fn check_sitting(steps: [Step], leaving: Leaving, is_resumed: Bool) {
   at_home(() => {
     if is_resumed { quit_after(begin("Level 1", on_games), "") }
     player = begin("Level 1", on_games)
     wait(1s)
     var sitting = Sitting {
       app: App.new(level.generate(1)),
-      left: games_save(),
+      left: [games_save()],
       there: games_save(),
     }
 
@@ -438,4 +441,21 @@ test "whatever is done to the save, it ends up whole, or else it's left alone an
     expect leave(player, leaving) == exit_code and says_why_unsaved(player) == sitting.is_changed()
     sitting.expect_saved_if_unchanged()
   })
+}
+
+test "whatever is done to the save, no play is lost in silence and no change is overwritten" (
+  steps: Steps,
+  leaving: Leaving,
+  is_resumed: Bool,
+) {
+  set_time_limit(120s)
+  check_sitting(steps, leaving, is_resumed)
+}
+
+test "that holds for each thing that's done to it, just before each way of leaving" {
+  set_time_limit(120s)
+  meddling = each<Meddling>(:remove, :empty, :cut_short, :replace, :copy_exactly, :put_back(1))
+  var steps: List<Step> = [:press(:swing), :meddle(meddling)]
+  if each(true, false) { steps.push(:press(:next)) }
+  check_sitting(steps, each(Leaving.all), is_resumed: false)
 }
