@@ -16,6 +16,7 @@
 13. Undoing any number of swings and then redoing as many leaves the poles and my move count as they were.
 14. A swing that I made in a hinted game is never redone into an unhinted one.
 15. If q exits with 0, the save holds every game, kept attempt and best as I left them.
+16. A save that something else changed during play is never overwritten, unless it's empty.
 
 ## Other rules
 - A pole is a thin line through the middle of its squares, and a swing sweeps each square that the line passes over.
@@ -50,3 +51,4 @@
 - A start exits with 1, naming the file, if the save is damaged or unreadable, or another copy is playing on it. A missing or empty save starts afresh, and its folder is made if that's missing too.
 - While the save can't be written, every screen says "Not saved", and it's tried again several times a second. Quitting unsaved says why and exits with 1, also by Ctrl-C. After a signal it says why, and still ends by that signal.
 - If something else changes the save during play, it's left as it is, and the game is "Not saved". If it's removed or emptied, it's written again. The game finds out at my next change, or when I leave in any way short of a kill, even if I've done nothing since.
+- An earlier save of my own that's put back is a change like any other. A file with the same bytes as the game last left there hasn't changed, and the game's own failed or slow writes never count as a change. If a write fails and the file can't be read back either, both the old save and the new count as the game's own until it next finds one of them.

@@ -35,7 +35,7 @@ The game saves itself as you play, in `$XDG_STATE_HOME/tentbag/save`, or `~/.loc
 
 If the save is damaged or unreadable, or another copy is playing on it, the game says which and exits with 1, and the save stays as it is. If it can't be written, play goes on, and the screen says "Not saved" until it has been. Quitting before then says why, and exits with 1.
 
-The game looks at the save at each change, and once more when you leave. If it has been removed or emptied, it's written again. If something else has changed it, it's left alone, and the game is "Not saved" until you remove that file.
+The game looks at the save at each change, and once more when you leave. If it has been removed or emptied, it's written again. If something else has changed it, even to a backup of your own, it's left alone, and the game is "Not saved" until you remove that file.
 
 ## What's proved
 
@@ -54,7 +54,7 @@ The game looks at the save at each change, and once more when you leave. If it h
 - Asking for a hint marks the game as hinted, unless the bag is packed. Swinging, undoing and redoing leave the mark, a restart clears it, and an attempt that's brought back has the one that it had. A swing that was made in a hinted game is never redone into an unhinted one.
 - A level's best changes only when a swing, new or redone, packs the bag there. It's then the better of that packing and the old best, so it never gets worse.
 - Resuming from a save gives back every level's game, kept attempt and best, and puts you on the same level, with the same hinge and side held. Getting your latest play into the file, and loading that file at a start, are only tested.
-- The game overwrites only an empty file, or a save that it has itself loaded or written since it started. So it leaves a damaged save alone, but can overwrite a backup that you put back during play. It checks the file by a 64-bit checksum just before each write, so it could miss a chance match, or a change in that last instant.
+- The game overwrites only an empty file, or the save that it last loaded or wrote, or one that it has tried to write since. So it leaves alone a damaged save, and a backup that you put back during play. That it finds out which of them a failed write has left is only tested. It checks the file by a 64-bit checksum just before each write, so it could miss a chance match, or a change in that last instant.
 - Opening the list, moving in it and going back change nothing else.
 - The lines that show where a swing would land never hide the bag's outline, except by their letters a and d. Nor does the picture of a refused swing. The outline's own marks, and painting them on the screen, are only tested.
 

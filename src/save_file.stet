@@ -18,7 +18,8 @@ pub type SaveFile {
   // This is none if there's no home folder to keep a save in.
   place: Place?,
   lock: io.Lock? = none,
-  // Checksums of what this copy resumed from or has tried to write. A failed write may still land.
+  // The checksum of what this copy last left in the file, or resumed from. There's more than one
+  // only while it couldn't find out whether a failed write landed.
   own: Set<u64> = Set(),
 }
 
@@ -84,15 +85,20 @@ pub fn SaveFile.is_as_left(self) -> Bool {
   claim never uses files except [read]
 
   place = @place else return false
-  snapshot = read(place.file) catch _ { return false }
-  snapshot.bytes is some(found) and @own.has(checksum(found))
+  checksum_of_file(place) is some(found) and @own.has(found)
+}
+
+// Returns none if the file can't be read. A missing one counts as empty.
+fn checksum_of_file(place: Place) -> u64? {
+  snapshot = read(place.file) catch _ { return none }
+  checksum(snapshot.bytes else [])
 }
 
 // Replaces the whole file, or else leaves it as it was.
 pub fn SaveFile.write(edit self, saved: Save) {
   claim never uses files except [take_lock, read, Snapshot.replace_if_unchanged]
 
-  // Only what this copy has resumed from or written itself is ever replaced.
+  // Only an empty file, or what this copy last left there, is ever replaced.
   claim before Snapshot.replace_if_unchanged(snapshot, _, _, _) {
     if snapshot.bytes is some(found) { found.is_empty() or (old @own).has(checksum(found)) }
   }
@@ -114,8 +120,18 @@ pub fn SaveFile.write(edit self, saved: Save) {
     }
 
     contents = save.encode(saved)
-    @own.add(checksum(contents))
-    snapshot.replace_if_unchanged(place.file, contents)
+    sum = checksum(contents)
+    snapshot.replace_if_unchanged(place.file, contents) catch e {
+      // It may have landed all the same. Look now, before the earlier save can be put back.
+      match checksum_of_file(place) {
+        some(found) => if found == sum or @own.has(found) { @own = Set.of([found]) }
+        none => { @own.add(sum) }
+      }
+
+      fail e
+    }
+
+    @own = Set.of([sum])
   } catch e {
     fail Trouble { message: "{place.file}: {e.reason}" }
   }

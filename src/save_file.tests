@@ -83,6 +83,16 @@ test "whichever step of a write fails, only what it left in the file is the game
   expect saved_level() == if put_back == left { 5 } else { put_back }
 }
 
+test "a failed write is still the game's own if the file couldn't be read back" {
+  var (file, _) = open(place())
+  file.write(on_level(3))
+  Fs.failing_calls = [each(0..60)] + List.filled(60, 0)
+  file.write(on_level(4)) catch _ {}
+  Fs.failing_calls = []
+  file.write(on_level(5))
+  expect saved_level() == 5
+}
+
 test "a copy that started without the lock never overwrites another's play" {
   io.save("state", "a file is in the folder's way")
   var (late, _) = open(place())
