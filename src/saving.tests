@@ -299,7 +299,7 @@ test "a save that's replaced by an exact copy of itself hasn't changed" {
     remove_file("games/s")
     write_file("games/s", exact)
     press(player, "n", "Level 2")
-    expect consistently(1s, () => not screen(player).contains("Not saved"))
+    expect consistently(1s, () => not is_warning(player))
     quit_after(player, "")
   })
 }
@@ -320,7 +320,7 @@ test "a backup that's put back during play is left alone, until it's removed" {
       expect not screen(begin("Moves        1\n", on_games)).contains("Best")
     } else {
       remove_file("games/s")
-      expect becomes_true(1s, () => not screen(player).contains("Not saved"))
+      expect becomes_true(1s, () => not is_warning(player))
       quit_after(player, "")
       expect_level_2_after_packing()
     }
@@ -328,6 +328,72 @@ test "a backup that's put back during play is left alone, until it's removed" {
 }
 
 fn expect_level_2_after_packing() { press(begin("Level 2", on_games), "p", "Best         2\n") }
+
+fn is_warning(player: HostProcess) -> Bool { screen(player).contains("Not saved") }
+
+// Starts with no save at games/s, and then holds up every call on that folder.
+fn begin_and_stall() -> HostProcess {
+  player = begin("Moves        0", on_games)
+  wait(1s)
+  set_disk_fault(:stalled("games"))
+  player
+}
+
+test "while the disk is held up, keys answer and every screen says Not saved" {
+  at_home(() => {
+    player = begin_and_stall()
+    player.type_text("d\td")
+    wait(3s)
+    expect screen(player).contains("Packed in 2 moves") and is_warning(player)
+    press(player, "l", "Levels with a best: 1")
+    expect consistently(3s, () => is_warning(player))
+
+    set_disk_fault(:ok)
+    expect becomes_true(2s, () => not is_warning(player))
+    quit_after(player, "")
+    _ = begin("Best         2\n", on_games)
+  })
+}
+
+test "q waits for a disk that's held up, and the screen says Not saved meanwhile" {
+  at_home(() => {
+    player = begin_and_stall()
+    player.type_text("d\tdq")
+    expect player.wait_for_exit(2100ms) is none and is_warning(player)
+    player.type_text("u\x03")
+    expect player.wait_for_exit(1m) is none and is_warning(player)
+
+    set_disk_fault(:ok)
+    expect player.wait_for_exit(1s) == 0
+    _ = begin("Packed in 2 moves", on_games)
+  })
+}
+
+test "a signal waits five seconds for a disk that's held up, and then says why it isn't saved" {
+  at_home(() => {
+    player = begin_and_stall()
+    press(player, "d", "Moves        1")
+    player.signal(:term)
+    expect player.wait_for_exit(4500ms) is none
+
+    is_back_in_time = each(true, false)
+    if is_back_in_time { set_disk_fault(:ok) }
+    expect player.wait_for_exit(1s) == 143 and says_why_unsaved(player) != is_back_in_time
+    set_disk_fault(:ok)
+    _ = begin("Moves        {if is_back_in_time { 1 } else { 0 }}\n", on_games)
+  })
+}
+
+test "fast play on a healthy disk never says Not saved" {
+  at_home(() => {
+    player = begin("Moves        0", on_games)
+    for count in 0..100 {
+      player.type_text(if count % 2 == 0 { "d" } else { "u" })
+      wait(50ms)
+      expect not is_warning(player)
+    }
+  })
+}
 
 table Key | text: Str {
   swing   | "d"
@@ -433,7 +499,7 @@ fn check_sitting(steps: [Step], leaving: Leaving, is_resumed: Bool) {
 
       // The screen needn't notice a change to the save until there's something to write.
       if sitting.is_behind or not sitting.is_changed() {
-        expect screen(player).contains("Not saved") == sitting.is_behind
+        expect is_warning(player) == sitting.is_behind
       }
     }
 
