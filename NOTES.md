@@ -47,7 +47,10 @@
 - If the window is too small for a level or the list, the screen says what size it needs, and takes no moves or choices. The list needs 54 by 17, and l opens it in any window.
 - The list has levels 1 to 12, the one that I'm on, and every other with a best, moves or a kept attempt. A hinted mark alone is saved, but doesn't put a level in the list.
 - In the list, Up and Down stop at the ends, and only they, Enter, l, Esc and q do anything, apart from Ctrl-C, Ctrl-L and Ctrl-Z. Enter on the level that I'm on just goes back. Where a row is wider than 54 columns, each level's number has a line of its own.
-- q, Ctrl-C and closing the terminal lose nothing. Being killed loses at most the last two seconds, and never damages the save.
+- q and Ctrl-C lose nothing, and wait for the disk however long it takes. Meanwhile the screen takes no keys, but still says "Not saved" when that's due.
+- A kill or a closed terminal may lose what's unwritten while "Not saved" shows. Otherwise a kill loses at most the last two seconds, and a closed terminal nothing, if the disk answers in time. Neither ever damages the save.
+- After a signal or a closed terminal, the disk gets five seconds, or ten if what's unwritten is all less than two seconds old.
+- Once any change has gone two seconds unwritten, every screen says "Not saved", with no key pressed, and keys still answer at once. That goes once nothing is unwritten, or a write has been made on time.
 - A start exits with 1, naming the file, if the save is damaged or unreadable, or another copy is playing on it. A missing or empty save starts afresh, and its folder is made if that's missing too.
 - While the save can't be written, every screen says "Not saved", and it's tried again several times a second. Quitting unsaved says why and exits with 1, also by Ctrl-C. After a signal it says why, and still ends by that signal.
 - If something else changes the save during play, it's left as it is, and the game is "Not saved". If it's removed or emptied, it's written again. The game finds out at my next change, or when I leave in any way short of a kill, even if I've done nothing since.

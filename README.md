@@ -37,6 +37,8 @@ If the save is damaged or unreadable, or another copy is playing on it, the game
 
 The game looks at the save at each change, and once more when you leave. If it has been removed or emptied, it's written again. If something else has changed it, even to a backup of your own, it's left alone, and the game is "Not saved" until you remove that file.
 
+If the disk stalls, keys still answer, and the screen says "Not saved" from when a change has gone two seconds unwritten until saving has caught up. q waits for the disk. **A kill or a closed terminal may lose what's unwritten while "Not saved" shows.** At other times a kill loses at most the last two seconds, and so does closing the terminal if the disk then stays away for ten more.
+
 ## What's proved
 
 - A pole stays in one piece and bends only at its hinges. A swing turns just the chosen side of the chosen pole, and every segment keeps its length.
@@ -70,7 +72,7 @@ Every level starts with each pole at least partly outside the bag, and its known
 - **The levels.** That one is always found, that its poles fill the bag, and that in the early levels they start partly in place. Levels 1 to 14 and three later ones are pinned by checksums, so that a number keeps its level from one version to the next.
 - **The screen.** The tests read it back, and compare it with the game: the red squares and the words for them, the swept area, the bag and its outline, the poles and hinges, the landing lines' letters, a swing as it passes, the count, the score, the best, the hints and their mark, the offer to undo a restart, a redone swing, "There's nothing to redo." and "Not saved". They check that the verdict shows whole in windows from the smallest up, for games of up to 10,002 moves. They also reduce it to 16 colors, and check that only blockers are red and that nothing vanishes into its background.
 - **The list.** Which levels it has, what its rows and heading say, its scrolling, and that it fits 54 by 17.
-- **Saving.** The real program is run on a simulated machine through quits, signals, kills, power cuts, a full or failing disk, a damaged save and a second copy. A sample save is found to be damaged if it's cut anywhere, or has any one byte changed.
+- **Saving.** The real program is run on a simulated machine through quits, signals, kills, power cuts, a full, failing or stalled disk, a damaged save and a second copy. A sample save is found to be damaged if it's cut anywhere, or has any one byte changed.
 - **The keys,** including which hinge and side they pick, their capitals, the ways that common terminals send them, and a window that's too small.
 
 ## The code

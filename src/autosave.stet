@@ -6,12 +6,20 @@ import ./save_file { SaveFile }
 // The rest after each write, whether or not it worked. Keys that come meanwhile share the next.
 const pause = 250ms
 
+// The longest that a change goes unwritten before the player is warned.
+const time_to_write = 2s
+
 // The longest that Ctrl-Z waits for a write.
 const time_to_catch_up = 1s
 
+// How long the disk gets after a signal. It gets longer for changes that are too new to have been
+// warned of, since the last write may first have to wait for one that the signal cut short.
+const usual_last_write = 5s
+pub const longest_last_write = 10s
+
 const changed = tasks.Notify.new()
 
-// This wakes when "Not saved" should come or go.
+// This wakes when "Not saved" should come or go, and when the saving has ended.
 pub const status_changed = tasks.Notify.new()
 
 pub shared port Autosave = Outbox {
@@ -19,20 +27,26 @@ pub shared port Autosave = Outbox {
   note_change,
   unsaved,
   note_write,
+  time_left,
+  warn_if_overdue,
   is_behind,
-  is_failing,
+  is_warning,
   close,
   is_closed,
+  note_end,
+  has_ended,
 }
 
-// The latest state of play. `offered` and `written` count its versions.
+// The latest state of play, and how far the file is behind it.
 pub type Outbox {
   latest: Frozen<Save>?,
-  offered: Int = 0,
-  written: Int = 0,
-  has_failed: Bool = false,
-  has_closed: Bool = false,
+  // When each change that hasn't been written was made, with the oldest first.
+  unwritten: List<MonotonicTime> = [],
+  warns: Bool = false,
+  stage: Stage = :open,
 }
+
+type Stage = open | closed | ended
 
 // `held` is what the file holds already.
 pub fn Outbox.new(take held: Save?) -> Outbox {
@@ -47,61 +61,116 @@ pub fn Outbox.offer(edit self, take save: Save) {
 }
 
 fn Outbox.note_change(edit self) {
-  @offered += 1
+  @unwritten.push(Clock.monotonic())
   changed.wake_all()
 }
 
-fn Outbox.unsaved(self) -> (Int, Frozen<Save>)? {
-  if @is_behind() { (@offered, try @latest) } else { none }
+// Returns what there is to write, and how many changes that covers.
+fn Outbox.unsaved(self) -> (Size, Frozen<Save>)? {
+  if @is_behind() { (@unwritten.size, try @latest) } else { none }
 }
 
-fn Outbox.note_write(edit self, version: Int, has_failed: Bool) {
-  if not has_failed { @written = version }
-  if has_failed != @has_failed { status_changed.wake_all() }
-  @has_failed = has_failed
+// After a late write, the warning stays until nothing is unwritten or a write is on time.
+fn Outbox.note_write(edit self, changes: Size, has_failed: Bool) {
+  was_late = @is_overdue()
+  if not has_failed { @unwritten.remove_range(0, changes) }
+  @set_warning(has_failed or (was_late and @is_behind()))
+}
+
+// Returns how long it is until the oldest unwritten change is overdue.
+fn Outbox.time_left(self) -> Duration? {
+  made = try @unwritten.first()
+  time_to_write - (Clock.monotonic() - made)
+}
+
+fn Outbox.is_overdue(self) -> Bool { @time_left() is some(left) and left <= 0s }
+
+fn Outbox.warn_if_overdue(edit self) {
+  if @is_overdue() { @set_warning(true) }
+}
+
+fn Outbox.set_warning(edit self, warns: Bool) {
+  if warns != @warns { status_changed.wake_all() }
+  @warns = warns
   changed.wake_all()
 }
 
-fn Outbox.is_behind(self) -> Bool { @written < @offered }
+fn Outbox.is_behind(self) -> Bool { not @unwritten.is_empty() }
 
-pub fn Outbox.is_failing(self) -> Bool { @has_failed }
+pub fn Outbox.is_warning(self) -> Bool { @warns }
 
 pub fn Outbox.close(edit self) {
-  @has_closed = true
+  if @stage is :open { @stage = :closed }
   changed.wake_all()
 }
 
-fn Outbox.is_closed(self) -> Bool { @has_closed }
+fn Outbox.is_closed(self) -> Bool { @stage is not :open }
+
+fn Outbox.note_end(edit self) {
+  @stage = :ended
+  status_changed.wake_all()
+}
+
+pub fn Outbox.has_ended(self) -> Bool { @stage is :ended }
 
 // Writes what's offered until the outbox is closed or the task is canceled, and then makes sure
 // that the file has all of it. Returns why that couldn't be done, if it couldn't.
 pub fn keep_saving(edit file: SaveFile) -> save_file.Trouble? {
+  trouble = tasks.cancel_when(() => write_to_the_end(edit file), () => warn_of_delays())
+  Autosave.note_end()
+  trouble
+}
+
+// This has a task of its own, since the one that writes may be stuck.
+fn warn_of_delays() {
+  while changed.wait_until(() => Autosave.is_behind() and not Autosave.is_warning())
+      and tasks.sleep(Autosave.time_left() else 0s) is :woke {
+    Autosave.warn_if_overdue()
+  }
+}
+
+fn write_to_the_end(edit file: SaveFile) -> save_file.Trouble? {
   while not Autosave.is_closed() and not tasks.is_canceled() {
     _ = write_unsaved(edit file)
     _ = changed.wait_until(pause, () => Autosave.is_closed())
     _ = changed.wait_until(() => Autosave.is_closed() or Autosave.is_behind())
   }
 
-  // The check comes after the write, since the file may be touched while that waits for the disk.
-  as_cleanup(() => {
-    _ = write_unsaved(edit file)
-    if not file.is_as_left() { Autosave.note_change() }
-    write_unsaved(edit file)
-  })
+  if not tasks.is_canceled() {
+    trouble = write_last(edit file)
+    if not tasks.is_canceled() { return trouble }
+  }
+
+  is_unwarned = Autosave.time_left() is some(left) and left > 0s
+  limit = if is_unwarned { longest_last_write } else { usual_last_write }
+  tasks.uncanceled(limit, () => write_last(edit file))
+}
+
+// The check comes after the write, since the file may be touched while that waits for the disk.
+fn write_last(edit file: SaveFile) -> save_file.Trouble? {
+  _ = write_unsaved(edit file)
+  if not file.is_as_left() { Autosave.note_change() }
+  write_unsaved(edit file)
 }
 
 fn write_unsaved(edit file: SaveFile) -> save_file.Trouble? {
-  (version, latest) = try Autosave.unsaved()
+  (changes, latest) = try Autosave.unsaved()
   file.write(latest) catch trouble {
-    Autosave.note_write(version, has_failed: true)
+    Autosave.note_write(changes, has_failed: true)
     return trouble
   }
 
-  Autosave.note_write(version, has_failed: false)
+  Autosave.note_write(changes, has_failed: false)
   none
 }
 
 // Gives what has been offered a moment to be written.
 pub fn catch_up() {
   _ = changed.wait_until(time_to_catch_up, () => not Autosave.is_behind())
+}
+
+// Waits for the saving to end, but returns false as soon as there's a warning to show first.
+pub fn ends_without_warning() -> Bool {
+  _ = status_changed.wait_until(() => Autosave.has_ended() or Autosave.is_warning())
+  Autosave.has_ended()
 }

@@ -23,8 +23,9 @@ data Options {
 
 Options is cli.Cli { level as "-l --level N", save as "--save FILE" }
 
-// How long the program has to finish after a signal such as SIGTERM.
-const time_to_stop = 5s
+// How long the program has to finish after a signal such as SIGTERM. If the last write gives up,
+// this leaves a second in which to say so.
+const time_to_stop = autosave.longest_last_write + 1s
 
 // Takes over the terminal, runs the view until it ends, and then puts the terminal back. Returns
 // how it ended, and why the game isn't saved, if it isn't.
@@ -53,11 +54,21 @@ fn play(take app: App) -> ui.Ending {
       false
     })
 
-    view.show(edit draft, is_unsaved: Autosave.is_failing())
+    view.show(edit draft, is_unsaved: Autosave.is_warning())
     Autosave.offer(draft.saved())
   })
 
   Autosave.close()
+
+  // Quitting waits for the disk. If that calls for a warning, it's shown, but no key is taken.
+  if not autosave.ends_without_warning() and not tasks.is_canceled() {
+    _ = ui.run(edit app, options, (edit draft, edit provider) => with ui.View = edit provider {
+      ui.intercept_keys(_ => true)
+      view.show(edit draft, is_unsaved: Autosave.is_warning())
+      if Autosave.has_ended() { ui.quit() }
+    })
+  }
+
   ending
 }
 

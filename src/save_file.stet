@@ -1,4 +1,8 @@
 // The file that holds the save, and the lock that keeps other copies of the program off it.
+//
+// During play, each call on files goes inside `cores.without_blocking`, or a disk that has stopped
+// answering would freeze the screen too.
+import cores
 import crc
 import file_changes { Snapshot }
 import file_details
@@ -90,7 +94,7 @@ pub fn SaveFile.is_as_left(self) -> Bool {
 
 // Returns none if the file can't be read. A missing one counts as empty.
 fn checksum_of_file(place: Place) -> u64? {
-  snapshot = read(place.file) catch _ { return none }
+  snapshot = cores.without_blocking(() => read(place.file)) catch _ { return none }
   checksum(snapshot.bytes else [])
 }
 
@@ -113,15 +117,15 @@ pub fn SaveFile.write(edit self, saved: Save) {
 
   place = @place else fail Trouble { message: "neither XDG_STATE_HOME nor HOME is set" }
   {
-    if @lock is none { @lock = take_lock(place) }
-    snapshot = read(place.file)
+    if @lock is none { @lock = cores.without_blocking(() => take_lock(place)) }
+    snapshot = cores.without_blocking(() => read(place.file))
     if snapshot.bytes is some(found) and not found.is_empty() and not @own.has(checksum(found)) {
       fail io.error(place.file, :changed)
     }
 
     contents = save.encode(saved)
     sum = checksum(contents)
-    snapshot.replace_if_unchanged(place.file, contents) catch e {
+    cores.without_blocking(() => snapshot.replace_if_unchanged(place.file, contents)) catch e {
       // It may have landed all the same. Look now, before the earlier save can be put back.
       match checksum_of_file(place) {
         some(found) => if found == sum or @own.has(found) { @own = Set.of([found]) }
@@ -133,6 +137,11 @@ pub fn SaveFile.write(edit self, saved: Save) {
 
     @own = Set.of([sum])
   } catch e {
-    fail Trouble { message: "{place.file}: {e.reason}" }
+    reason = match e {
+      io.Error(error) => "{error.reason}"
+      cores.Interrupted(_) => "the disk didn't answer in time"
+    }
+
+    fail Trouble { message: "{place.file}: {reason}" }
   }
 }

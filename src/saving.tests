@@ -369,18 +369,40 @@ test "q waits for a disk that's held up, and the screen says Not saved meanwhile
   })
 }
 
-test "a signal waits five seconds for a disk that's held up, and then says why it isn't saved" {
+test "a signal waits for a stalled disk, for longer if there was no warning, and then says why" {
   at_home(() => {
     player = begin_and_stall()
     press(player, "d", "Moves        1")
+    (before_signal, limit) = each((0s, 10s), (3s, 5s))
+    wait(before_signal)
     player.signal(:term)
-    expect player.wait_for_exit(4500ms) is none
+    expect player.wait_for_exit(limit - 500ms) is none
 
     is_back_in_time = each(true, false)
     if is_back_in_time { set_disk_fault(:ok) }
     expect player.wait_for_exit(1s) == 143 and says_why_unsaved(player) != is_back_in_time
     set_disk_fault(:ok)
     _ = begin("Moves        {if is_back_in_time { 1 } else { 0 }}\n", on_games)
+  })
+}
+
+test "a save that's touched while the last write waits for the disk is noticed too" {
+  at_home(() => {
+    player = begin("Moves        0", on_games)
+    wait(1s)
+    set_disk_fault(:slow(1s))
+    player.type_text("d\tdq")
+
+    // This is during the new file's sync, or else during its folder's.
+    wait(each(500ms, 1500ms))
+    put_there = each("", "hello")
+    write_file("games/s", put_there)
+    set_disk_fault(:ok)
+    if put_there.is_empty() {
+      expect player.wait_for_exit(3s) == 0 and saved_moves("games/s") == 2
+    } else {
+      expect player.wait_for_exit(3s) == 1 and games_save() == put_there.bytes
+    }
   })
 }
 
@@ -540,6 +562,7 @@ fn check_warnings(spells: [Spell]) {
     player = begin("Moves        0", on_games)
     wait(1s)
     var ages = List<Duration>(), may_warn = false, healthy_for = 0s
+    var pane = tui.Pane.new(80, 24, 0), drawn = 0
     for spell in spells {
       set_disk_fault(if spell.is_stalled { :stalled("games") } else { :ok }, optional: true)
       for _ in 0..spell.ticks {
@@ -552,7 +575,10 @@ fn check_warnings(spells: [Spell]) {
         for edit age in ages { age += tick }
         healthy_for = if spell.is_stalled { 0s } else { healthy_for + tick }
 
-        shown = screen(player)
+        output = player.terminal_output()
+        _ = pane.push(output.bytes[drawn..])
+        drawn = output.size
+        shown = pane.frame(0).text()
         expect shown.contains("Moves        {ages.size}\n")
         is_warned = shown.contains("Not saved")
         oldest_unwritten = ages.get(saved_moves("games/s"))
