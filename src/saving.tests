@@ -1,8 +1,9 @@
 // These tests start the real main again and again on a simulated machine, which keeps its disk.
+import io
 import extra/tui
 import server/scenarios {
-  HostProcess, becomes_true, consistently, power_loss, read_file_bytes, remove_file, set_disk_fault,
-  start_command, wait, write_file,
+  HostProcess, becomes_true, consistently, main_host, power_loss, read_file_bytes, remove_file,
+  set_disk_fault, start_command, wait, write_file,
 }
 import ./app { App }
 import ./level
@@ -414,6 +415,58 @@ test "fast play on a healthy disk never says Not saved" {
       wait(50ms)
       expect not is_warning(player)
     }
+  })
+}
+
+fn remove_games() {
+  main_host().run_function(() => io.remove_tree("games") catch e { panic("{e}") })
+}
+
+fn expect_second_copy_refused() {
+  second = start_command(on_games, has_terminal: true)
+  expect second.wait_for_exit(2s) == 1
+  expect second.terminal_output().contains("another copy is playing on games/s")
+}
+
+test "a removed folder is made again at the next change, and a second copy is kept off it" {
+  at_home(() => {
+    player = pack_it()
+    remove_games()
+    press(player, "n", "Level 2")
+    expect consistently(2s, () => not is_warning(player)) and read_file_bytes("games/s") is not none
+    expect_second_copy_refused()
+    quit_after(player, "")
+    expect_level_2_after_packing()
+  })
+}
+
+test "while a file is in the folder's way, the game is Not saved and keeps trying" {
+  at_home(() => {
+    player = pack_it()
+    remove_games()
+    write_file("games", "in the way")
+    press(player, "n", "Not saved")
+    expect consistently(2s, () => is_warning(player))
+      and read_file_bytes("games") == "in the way".bytes
+
+    remove_file("games")
+    expect becomes_true(2s, () => not is_warning(player))
+    quit_after(player, "")
+    expect_level_2_after_packing()
+  })
+}
+
+test "a second copy that starts while the folder is gone keeps the save" {
+  at_home(() => {
+    first = pack_it()
+    remove_games()
+    second = begin("Moves        0", on_games)
+    wait(1s)
+    remove_file("games/s")
+    press(first, "n", "Not saved")
+    quit_after(second, "d")
+    first.type_text("q")
+    expect first.wait_for_exit(2s) == 1 and says_why_unsaved(first) and saved_moves("games/s") == 1
   })
 }
 
