@@ -478,7 +478,16 @@ table Key | text: Str {
 }
 
 // What something other than the game does to the save.
-type Meddling = remove | empty | cut_short | replace | copy_exactly | put_back(Age)
+type Meddling =
+  | remove
+  | empty
+  | cut_short
+  | replace
+  | copy_exactly
+  | put_back(Age)
+  | remove_lock
+  | remove_folder
+  | block_folder
 
 // How many of the game's writes ago a backup was made.
 type Age = Int where 1 <= it <= 3
@@ -496,11 +505,19 @@ table Leaving | exit_code: Int | exit_code_if_unsaved: Int {
 
 // A plain account of a sitting: the play so far, each save that the game has left, and what's there
 // now, which is nothing if it's missing.
-data Sitting { app: App, left: List<List<u8>>, there: List<u8>, is_behind: Bool = false }
+data Sitting {
+  app: App,
+  left: List<List<u8>>,
+  there: List<u8>,
+  is_behind: Bool = false,
+  is_blocked: Bool = false,
+}
 
 fn Sitting.backup(self, age: Size) -> List<u8> { @left[max(@left.size - 1 - age, 0)] }
 
-fn Sitting.is_changed(self) -> Bool { not @there.is_empty() and @there != @backup(0) }
+fn Sitting.is_changed(self) -> Bool {
+  @is_blocked or (not @there.is_empty() and @there != @backup(0))
+}
 
 fn Sitting.press(edit self, player: HostProcess, key: Key) {
   before = @app.saved()
@@ -517,20 +534,36 @@ fn Sitting.press(edit self, player: HostProcess, key: Key) {
 
 fn Sitting.meddle(edit self, meddling: Meddling) {
   @there = match meddling {
-    :remove | :empty => []
+    :remove | :empty | :remove_folder | :block_folder => []
+    :remove_lock => @there
     :cut_short => copy @backup(0)[..9]
     :replace => save.encode(App.new(level.generate(40)).saved())
     :copy_exactly => @backup(0)
     :put_back(age) => @backup(age)
   }
 
-  remove_file("games/s")
-  if meddling is not :remove { write_file("games/s", @there) }
+  if @is_blocked { remove_file("games") }
+  @is_blocked = meddling is :block_folder
+  match meddling {
+    :remove => remove_file("games/s")
+    :remove_lock => remove_file("games/s.lock")
+    :remove_folder => remove_games()
+    :block_folder => {
+      remove_games()
+      write_file("games", "in the way")
+    }
+    else => {
+      remove_file("games/s")
+      write_file("games/s", @there)
+    }
+  }
 }
 
 // Expects the save to have all of the play, unless something else has changed it.
 fn Sitting.expect_saved_if_unchanged(edit self) {
-  if @is_changed() {
+  if @is_blocked {
+    expect read_file_bytes("games") == "in the way".bytes
+  } else if @is_changed() {
     expect games_save() == @there
   } else {
     expect save.decode(games_save()) == @app.saved()
@@ -570,7 +603,10 @@ fn check_sitting(steps: [Step], leaving: Leaving, is_resumed: Bool) {
       }
 
       wait(1s)
-      if sitting.is_behind { sitting.expect_saved_if_unchanged() }
+      if sitting.is_behind {
+        sitting.expect_saved_if_unchanged()
+        if not sitting.is_changed() { expect_second_copy_refused() }
+      }
 
       // The screen needn't notice a change to the save until there's something to write.
       if sitting.is_behind or not sitting.is_changed() {
@@ -595,7 +631,17 @@ test "whatever is done to the save, no play is lost in silence and no change is 
 
 test "that holds for each thing that's done to it, just before each way of leaving" {
   set_time_limit(120s)
-  meddling = each<Meddling>(:remove, :empty, :cut_short, :replace, :copy_exactly, :put_back(1))
+  meddling = each<Meddling>(
+    :remove,
+    :empty,
+    :cut_short,
+    :replace,
+    :copy_exactly,
+    :put_back(1),
+    :remove_lock,
+    :remove_folder,
+    :block_folder,
+  )
   var steps: List<Step> = [:press(:swing), :meddle(meddling)]
   if each(true, false) { steps.push(:press(:next)) }
   check_sitting(steps, each(Leaving.all), is_resumed: false)
