@@ -54,4 +54,5 @@
 - A start exits with 1, naming the file, if the save is damaged or unreadable, or another copy is playing on it. A missing or empty save starts afresh, and its folder is made if that's missing too.
 - While the save can't be written, every screen says "Not saved", and it's tried again several times a second. Quitting unsaved says why and exits with 1, also by Ctrl-C. After a signal it says why, and still ends by that signal.
 - If something else changes the save during play, it's left as it is, and the game is "Not saved". If it's removed or emptied, it's written again. The game finds out at my next change, or when I leave in any way short of a kill, even if I've done nothing since.
+- If the save's folder or lock is removed, the next write makes it again, as a start does, and a second copy is then kept off as before. If the folder can't be made, or a second copy got there first, the game is "Not saved" and keeps trying.
 - An earlier save of my own that's put back is a change like any other. A file with the same bytes as the game last left there hasn't changed, and the game's own failed or slow writes never count as a change. If a write fails and the file can't be read back either, both the old save and the new count as the game's own until it next finds one of them.

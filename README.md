@@ -35,7 +35,7 @@ The game saves itself as you play, in `$XDG_STATE_HOME/tentbag/save`, or `~/.loc
 
 If the save is damaged or unreadable, or another copy is playing on it, the game says which and exits with 1, and the save stays as it is. If it can't be written, play goes on, and the screen says "Not saved" until it has been. Quitting before then says why, and exits with 1.
 
-The game looks at the save at each change, and once more when you leave. If it has been removed or emptied, it's written again. If something else has changed it, even to a backup of your own, it's left alone, and the game is "Not saved" until you remove that file.
+The game looks at the save at each change, and once more when you leave. If it has been removed or emptied, it's written again, and its folder is made again if that's gone too. If something else has changed it, even to a backup of your own, it's left alone, and the game is "Not saved" until you remove that file.
 
 If the disk stalls, keys still answer, and the screen says "Not saved" from when a change has gone two seconds unwritten until saving has caught up. q waits for the disk. **A kill or a closed terminal may lose what's unwritten while "Not saved" shows.** At other times a kill loses at most the last two seconds, and so does closing the terminal if the disk then stays away for ten more.
 

@@ -69,7 +69,21 @@ fn resumed(contents: [u8]) -> App? { App.resume(try save.decode(contents)) }
 fn take_lock(place: Place) -> io.Lock {
   _ = is_there(place.file)
   io.make_folders(place.folder)
-  io.lock("{file_details.resolve_link(place.file)}.lock", lock_wait)
+  io.lock(lock_path(place), lock_wait)
+}
+
+fn lock_path(place: Place) -> Path { "{file_details.resolve_link(place.file)}.lock" }
+
+// A lock whose file has been removed or replaced, as with its folder, keeps nobody off.
+fn is_in_place(lock: io.Lock, place: Place) -> Bool {
+  claim never uses files except [files.read]
+
+  {
+    file_details.metadata(lock_path(place), follow: true) is some(found)
+      and found.is_same_file(file_details.metadata_of(lock.file))
+  } catch _ {
+    false
+  }
 }
 
 fn read(path: Path) -> Snapshot {
@@ -100,7 +114,7 @@ fn checksum_of_file(place: Place) -> u64? {
 
 // Replaces the whole file, or else leaves it as it was.
 pub fn SaveFile.write(edit self, saved: Save) {
-  claim never uses files except [take_lock, read, Snapshot.replace_if_unchanged]
+  claim never uses files except [is_in_place, take_lock, read, Snapshot.replace_if_unchanged]
 
   // Only an empty file, or what this copy last left there, is ever replaced.
   claim before Snapshot.replace_if_unchanged(snapshot, _, _, _) {
@@ -117,7 +131,13 @@ pub fn SaveFile.write(edit self, saved: Save) {
 
   place = @place else fail Trouble { message: "neither XDG_STATE_HOME nor HOME is set" }
   {
-    if @lock is none { @lock = cores.without_blocking(() => take_lock(place)) }
+    is_locked = @lock is some(lock) and cores.without_blocking(() => is_in_place(lock, place))
+    if not is_locked {
+      // If the old lock is in place after all, it would keep this copy from taking the new one.
+      @lock = none
+      @lock = cores.without_blocking(() => take_lock(place))
+    }
+
     snapshot = cores.without_blocking(() => read(place.file))
     if snapshot.bytes is some(found) and not found.is_empty() and not @own.has(checksum(found)) {
       fail io.error(place.file, :changed)

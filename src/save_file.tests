@@ -121,7 +121,9 @@ test "a save whose folder goes away and comes back is written again" {
   Fs.failing_changes = []
 
   io.rename("state", "away")
+  io.save("state", "a file is in the folder's way")
   expect file.write(on_level(5)) fails Trouble { .. }
+  io.remove("state")
   io.rename("away", "state")
   file.write(on_level(6))
   expect saved_level() == 6
