@@ -55,7 +55,7 @@ If the disk stalls, keys still answer, and the screen says "Not saved" from when
 - On the known route, a hint is its next swing, which has room. Off it, a hint is the fewest moves to undo to get back.
 - Asking for a hint marks the game as hinted, unless the bag is packed. Swinging, undoing and redoing leave the mark, a restart clears it, and an attempt that's brought back has the one that it had. A swing that was made in a hinted game is never redone into an unhinted one.
 - A level's best changes only when a swing, new or redone, packs the bag there. It's then the better of that packing and the old best, so it never gets worse.
-- Resuming from a save gives back every level's game, kept attempt and best, and puts you on the same level, with the same hinge and side held. Getting your latest play into the file, and loading that file at a start, are only tested.
+- Resuming from a save gives back every level's game, kept attempt and best, and puts you on the same level, with the same hinge and side held. Getting your latest play into the file, checking that it's still there when you leave, and loading that file at a start, are only tested.
 - The game overwrites only an empty file, or the save that it last loaded or wrote, or one that it has tried to write since. So it leaves alone a damaged save, and a backup that you put back during play. That it finds out which of them a failed write has left is only tested. It checks the file by a 64-bit checksum just before each write, so it could miss a chance match, or a change in that last instant.
 - Opening the list, moving in it and going back change nothing else.
 - The lines that show where a swing would land never hide the bag's outline, except by their letters a and d. Nor does the picture of a refused swing. The outline's own marks, and painting them on the screen, are only tested.
@@ -72,7 +72,7 @@ Every level starts with each pole at least partly outside the bag, and its known
 - **The levels.** That one is always found, that its poles fill the bag, and that in the early levels they start partly in place. Levels 1 to 14 and three later ones are pinned by checksums, so that a number keeps its level from one version to the next.
 - **The screen.** The tests read it back, and compare it with the game: the red squares and the words for them, the swept area, the bag and its outline, the poles and hinges, the landing lines' letters, a swing as it passes, the count, the score, the best, the hints and their mark, the offer to undo a restart, a redone swing, "There's nothing to redo." and "Not saved". They check that the verdict shows whole in windows from the smallest up, for games of up to 10,002 moves. They also reduce it to 16 colors, and check that only blockers are red and that nothing vanishes into its background.
 - **The list.** Which levels it has, what its rows and heading say, its scrolling, and that it fits 54 by 17.
-- **Saving.** The real program is run on a simulated machine through quits, signals, kills, power cuts, a full, failing or stalled disk, a damaged save and a second copy. A sample save is found to be damaged if it's cut anywhere, or has any one byte changed.
+- **Saving.** The real program is run on a simulated machine through quits, signals, kills, power cuts, a full, failing or stalled disk, a damaged save and a second copy. Drawn sittings remove, empty, cut or replace the save, put backups back or remove its folder, and then leave in each way. Others stall the disk, and check "Not saved" against what the file holds. A sample save is found to be damaged if it's cut anywhere, or has any one byte changed.
 - **The keys,** including which hinge and side they pick, their capitals, the ways that common terminals send them, and a window that's too small.
 
 ## The code
@@ -83,7 +83,7 @@ Every level starts with each pole at least partly outside the bag, and its known
 | proofs/grid | Why an arc has no gaps, and so can't slip past the fence |
 | packing, level, scenery | Packing a bag, unfolding it, and placing the obstacles |
 | game, best, app | Moves, undo, score, hints and bests, the hinge that the player holds, the swings that wait to be redone, and the attempt that a restart keeps |
-| save, save_file, autosave | A save's bytes, its file and lock, and the task that writes it |
+| save, save_file, autosave | A save's bytes, its file and lock, and the tasks that write it and warn when that's late |
 | board, level_list, view, main | Drawing the campsite and the list, the screen and its keys, and the terminal |
 
-src/saving.tests has the runs on a simulated machine. test/run.stet plays the built program on a pseudo-terminal, with saves in a temporary folder. It kills it, closes its terminal, and checks that it starts within two seconds with 200 levels packed or a game of 10,002 moves. It also undoes and redoes a whole game of 2,012 moves.
+src/saving.tests has the runs on a simulated machine. test/run.stet plays the built program on a pseudo-terminal, with saves in a temporary folder. It kills it, closes its terminal, removes its save's folder, and checks that it starts within two seconds with 200 levels packed or a game of 10,002 moves. It also undoes and redoes a whole game of 2,012 moves.

@@ -103,6 +103,14 @@ fn expect_moves(save: Path, count: Int) {
   })
 }
 
+fn expect_second_copy_refused(save: Path) {
+  second = start(save, 200, 24)
+  refused = terminal_of(second)
+  var refusal = tui.Pane.new(200, 24, 0)
+  wait_for(refused, edit refusal, "another copy is playing on {save.display()}")
+  if not exec.wait_for_end(second) is :exited(1) { panic("the second copy didn't exit with 1") }
+}
+
 fn outlast_a_second_copy_and_a_kill(folder: Path) {
   first = start("{folder}/killed", 80, 24)
   terminal = terminal_of(first)
@@ -110,11 +118,7 @@ fn outlast_a_second_copy_and_a_kill(folder: Path) {
   wait_for(terminal, edit screen, "Level 1")
   play(terminal, edit screen, "d", "Moves        1")
 
-  second = start("{folder}/killed", 200, 24)
-  refused = terminal_of(second)
-  var refusal = tui.Pane.new(200, 24, 0)
-  wait_for(refused, edit refusal, "another copy is playing on {folder}/killed")
-  if not exec.wait_for_end(second) is :exited(1) { panic("the second copy didn't exit with 1") }
+  expect_second_copy_refused("{folder}/killed")
   expect_moves("{folder}/other", 0)
 
   _ = tasks.sleep(2s)
@@ -131,6 +135,31 @@ fn outlast_a_closed_terminal(save: Path) {
   Net.close(terminal)
   _ = exec.wait_for_end(child)
   expect_moves(save, 3)
+}
+
+// The folder goes once before a swing, and once more just before q.
+fn outlast_a_removed_folder(folder: Path) {
+  save: Path = "{folder}/s"
+  in_window(save, 80, 24, (terminal, edit screen) => {
+    wait_for_file(save)
+    io.remove_tree(folder)
+    play(terminal, edit screen, "d", "Moves        1")
+    wait_for_file(save)
+    expect_second_copy_refused(save)
+    io.remove_tree(folder)
+    terminal.add("q".bytes)
+  })
+
+  expect_moves(save, 1)
+}
+
+fn wait_for_file(path: Path) {
+  for _ in 0..1000 {
+    if io.exists(path) { return }
+    _ = tasks.sleep(10ms)
+  }
+
+  panic("{path.display()} wasn't written")
 }
 
 fn play_longest_hinted_game(save: Path) {
@@ -177,6 +206,7 @@ fn main() {
     play_games(folder)
     outlast_a_second_copy_and_a_kill(folder)
     outlast_a_closed_terminal("{folder}/closed")
+    outlast_a_removed_folder("{folder}/games")
     play_longest_hinted_game("{folder}/hinted")
     resume_200_packed_levels("{folder}/packed")
   })
