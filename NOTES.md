@@ -49,7 +49,7 @@
 - In the list, Up and Down stop at the ends, and only they, Enter, l, Esc and q do anything, apart from Ctrl-C, Ctrl-L and Ctrl-Z. Enter on the level that I'm on just goes back. Where a row is wider than 54 columns, each level's number has a line of its own.
 - q and Ctrl-C lose nothing, and wait for the disk however long it takes. Meanwhile the screen takes no keys, but still says "Not saved" when that's due.
 - A kill or a closed terminal may lose what's unwritten while "Not saved" shows. Otherwise a kill loses at most the last two seconds, and a closed terminal nothing, if the disk answers in time. Neither ever damages the save.
-- After a signal or a closed terminal, the disk gets five seconds, or ten if what's unwritten is all less than two seconds old.
+- After a signal or a closed terminal, the disk gets four and a half seconds. If what's unwritten was all less than two seconds old, it gets ten more, once the terminal has been put back.
 - Once any change has gone two seconds unwritten, every screen says "Not saved", with no key pressed, and keys still answer at once. That goes once nothing is unwritten, or a write has been made on time.
 - A start exits with 1, naming the file, if the save is damaged or unreadable, or another copy is playing on it. A missing or empty save starts afresh, and its folder is made if that's missing too.
 - While the save can't be written, every screen says "Not saved", and it's tried again several times a second. Quitting unsaved says why and exits with 1, also by Ctrl-C. After a signal it says why, and still ends by that signal.

@@ -12,10 +12,9 @@ const time_to_write = 2s
 // The longest that Ctrl-Z waits for a write.
 const time_to_catch_up = 1s
 
-// How long the disk gets after a signal. It gets longer for changes that are too new to have been
-// warned of, since the last write may first have to wait for one that the signal cut short.
-const usual_last_write = 5s
-pub const longest_last_write = 10s
+// How much longer the disk gets for changes that a signal came too soon to warn of. A write may
+// first have to wait for one that was cut short.
+const extra_time = 10s
 
 const changed = tasks.Notify.new()
 
@@ -33,6 +32,8 @@ pub shared port Autosave = Outbox {
   is_warning,
   close,
   is_closed,
+  note_signal,
+  needs_extra_time,
   note_end,
   has_ended,
 }
@@ -43,6 +44,7 @@ pub type Outbox {
   // When each change that hasn't been written was made, with the oldest first.
   unwritten: List<MonotonicTime> = [],
   warns: Bool = false,
+  was_unwarned_at_signal: Bool = false,
   stage: Stage = :open,
 }
 
@@ -106,6 +108,10 @@ pub fn Outbox.close(edit self) {
 
 fn Outbox.is_closed(self) -> Bool { @stage is not :open }
 
+fn Outbox.note_signal(edit self) { @was_unwarned_at_signal = @is_behind() and not @is_overdue() }
+
+pub fn Outbox.needs_extra_time(self) -> Bool { @was_unwarned_at_signal and @is_behind() }
+
 fn Outbox.note_end(edit self) {
   @stage = :ended
   status_changed.wake_all()
@@ -114,9 +120,11 @@ fn Outbox.note_end(edit self) {
 pub fn Outbox.has_ended(self) -> Bool { @stage is :ended }
 
 // Writes what's offered until the outbox is closed or the task is canceled, and then makes sure
-// that the file has all of it. Returns why that couldn't be done, if it couldn't.
-pub fn keep_saving(edit file: SaveFile) -> save_file.Trouble? {
-  trouble = tasks.cancel_when(() => write_to_the_end(edit file), () => warn_of_delays())
+// that the file has all of it. Returns why that couldn't be done, if it couldn't. It waits for the
+// disk without limit, but only for `time_after_signal` once it's canceled.
+pub fn keep_saving(edit file: SaveFile, time_after_signal: Duration) -> save_file.Trouble? {
+  trouble =
+    tasks.cancel_when(() => write_to_the_end(edit file, time_after_signal), () => warn_of_delays())
   Autosave.note_end()
   trouble
 }
@@ -129,7 +137,7 @@ fn warn_of_delays() {
   }
 }
 
-fn write_to_the_end(edit file: SaveFile) -> save_file.Trouble? {
+fn write_to_the_end(edit file: SaveFile, time_after_signal: Duration) -> save_file.Trouble? {
   while not Autosave.is_closed() and not tasks.is_canceled() {
     _ = write_unsaved(edit file)
     _ = changed.wait_until(pause, () => Autosave.is_closed())
@@ -141,9 +149,12 @@ fn write_to_the_end(edit file: SaveFile) -> save_file.Trouble? {
     if not tasks.is_canceled() { return trouble }
   }
 
-  is_unwarned = Autosave.time_left() is some(left) and left > 0s
-  limit = if is_unwarned { longest_last_write } else { usual_last_write }
-  tasks.uncanceled(limit, () => write_last(edit file))
+  Autosave.note_signal()
+  tasks.uncanceled(time_after_signal, () => write_last(edit file))
+}
+
+pub fn write_in_extra_time(edit file: SaveFile) -> save_file.Trouble? {
+  tasks.limit_waits(extra_time, () => write_last(edit file))
 }
 
 // The check comes after the write, since the file may be touched while that waits for the disk.

@@ -23,9 +23,11 @@ data Options {
 
 Options is cli.Cli { level as "-l --level N", save as "--save FILE" }
 
-// How long the program has to finish after a signal such as SIGTERM. If the last write gives up,
-// this leaves a second in which to say so.
-const time_to_stop = autosave.longest_last_write + 1s
+// How long the program has to leave the screen after a signal such as SIGTERM.
+const time_to_stop = 5s
+
+// The last write gives up a little sooner, so that the terminal can be put back.
+const time_for_last_write = time_to_stop - 500ms
 
 // Takes over the terminal, runs the view until it ends, and then puts the terminal back. Returns
 // how it ended, and why the game isn't saved, if it isn't.
@@ -35,10 +37,14 @@ fn run_on_screen(app: App, edit file: SaveFile) -> (ui.Ending, Trouble?) {
   // The last write is made in here too, where a second Ctrl-C can't cut it short.
   (ending, received) = terminal.full_screen(time_to_stop, screen => {
     tasks.all(
-      () => { trouble = autosave.keep_saving(edit file) },
+      () => {
+        trouble = autosave.keep_saving(edit file, time_for_last_write)
+      },
       () => with ScreenIo = screen.io() { play(app) },
     ).1
   })
+
+  if Autosave.needs_extra_time() { trouble = autosave.write_in_extra_time(edit file) }
 
   // If a signal stopped the program, it exits by that signal once main has returned.
   if received is some(signal) { Signals.exit_with_signal(signal) }

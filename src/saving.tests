@@ -374,7 +374,7 @@ test "a signal waits for a stalled disk, for longer if there was no warning, and
   at_home(() => {
     player = begin_and_stall()
     press(player, "d", "Moves        1")
-    (before_signal, limit) = each((0s, 10s), (3s, 5s))
+    (before_signal, limit) = each((0s, 14500ms), (3s, 4500ms))
     wait(before_signal)
     player.signal(:term)
     expect player.wait_for_exit(limit - 500ms) is none
