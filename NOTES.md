@@ -1,5 +1,8 @@
 # Notes
 
+## Open questions
+- **How long should a closed terminal wait for a stalled disk, if "Not saved" hasn't shown yet?** The ticket allows a loss only while it shows, but to rule one out the game would have to outlive its terminal for ever. It gives up after about 15 seconds, and then loses at most the last two seconds of play, as a kill would.
+
 ## Rules that must always hold
 1. A pole never stretches, shrinks, comes apart or bends between its hinges.
 2. Nothing swings through anything. A swing is refused if something is in the area that it sweeps, even when it would land clear, and it's never refused otherwise.
@@ -33,7 +36,7 @@
 - Each level keeps its own attempt, until it's brought back or a swing is made on that level. Nothing else loses it, not even a refused swing or a second r.
 - With no moves made, r goes back to the first hinge, clears the hinted mark and keeps no new attempt.
 - y makes again the last swing that u took back, and then the others in the order that they were first made. It never redoes a restart. A redone swing is shown, counted and undone like any other, can pack the bag and set a best, and leaves its hinge and side held.
-- Undone swings wait until I make a swing with a or d, press r with no moves made, go to another level or quit, and they aren't saved. Nothing else loses them, not even a refused swing, or p on level 1.
+- Undone swings wait until I make a swing with a or d, press r with no moves made and no attempt kept, go to another level or quit, and they aren't saved. Nothing else loses them, not even a refused swing, or p on level 1.
 - If r drops moves, the undone swings wait behind that attempt, even through a second r, and y has nothing to redo until u brings it back.
 - With nothing to redo, y says "There's nothing to redo." and changes nothing else. On a packed bag the verdict stays instead.
 - Hints and undo cost no moves. Off the known route, a hint gives the fewest moves to undo to get back to it.
@@ -55,4 +58,4 @@
 - While the save can't be written, every screen says "Not saved", and it's tried again several times a second. Quitting unsaved says why and exits with 1, also by Ctrl-C. After a signal it says why, and still ends by that signal.
 - If something else changes the save during play, it's left as it is, and the game is "Not saved". If it's removed or emptied, it's written again. The game finds out at my next change, or when I leave in any way short of a kill, even if I've done nothing since.
 - If the save's folder or lock is removed, the next write makes it again, as a start does, and a second copy is then kept off as before. If the folder can't be made, or a second copy got there first, the game is "Not saved" and keeps trying.
-- An earlier save of my own that's put back is a change like any other. A file with the same bytes as the game last left there hasn't changed, and the game's own failed or slow writes never count as a change. If a write fails and the file can't be read back either, both the old save and the new count as the game's own until it next finds one of them.
+- An earlier save of my own that's put back is a change like any other. A file with the same bytes as the game last left there hasn't changed, and the game's own failed or slow writes never count as a change. If a write fails and the file can't be read back either, both the old save and the new count as the game's own, until a later write works or can be read back.

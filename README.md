@@ -37,7 +37,7 @@ If the save is damaged or unreadable, or another copy is playing on it, the game
 
 The game looks at the save at each change, and once more when you leave. If it has been removed or emptied, it's written again, and its folder is made again if that's gone too. If something else has changed it, even to a backup of your own, it's left alone, and the game is "Not saved" until you remove that file.
 
-If the disk stalls, keys still answer, and the screen says "Not saved" from when a change has gone two seconds unwritten until saving has caught up. q waits for the disk. **A kill or a closed terminal may lose what's unwritten while "Not saved" shows.** At other times a kill loses at most the last two seconds, and so does closing the terminal if the disk then stays away for over ten more.
+If the disk stalls, keys still answer, and the screen says "Not saved" from when a change has gone two seconds unwritten until saving has caught up. q waits for the disk. **A kill or a closed terminal may lose what's unwritten while "Not saved" shows.** At other times a kill loses at most the last two seconds. Closing the terminal then loses nothing, unless the disk stalls for about 15 seconds, which costs the same as a kill.
 
 ## What's proved
 
