@@ -1,4 +1,6 @@
 // These tests start the real main again and again on a simulated machine, which keeps its disk.
+import codec
+import file_details
 import io
 import extra/tui
 import server/scenarios {
@@ -467,6 +469,102 @@ test "a second copy that starts while the folder is gone keeps the save" {
     quit_after(second, "d")
     first.type_text("q")
     expect first.wait_for_exit(2s) == 1 and says_why_unsaved(first) and saved_moves("games/s") == 1
+  })
+}
+
+test "with no home and no --save, play goes on, and quitting says that it isn't saved" {
+  scenarios.run(main.main, autostart: false, () => {
+    player = begin("Not saved")
+    press(player, "d\td", "Best         2\n")
+    player.type_text("q")
+    expect player.wait_for_exit(1s) == 1
+    expect player.terminal_output()
+      .contains("tentbag: your game isn't saved: neither XDG_STATE_HOME nor HOME is set")
+  })
+}
+
+test "a hinted mark alone is saved, but doesn't put its level in the list" {
+  at_home(() => {
+    quit_after(begin("Level 13", "--save s -l 13"), "hp")
+    player = begin("Level 12", "--save s")
+    press(player, "l", "> 12 ")
+    rows = screen(player).lines().filter(line => line.contains("  the "))
+    numbers = rows.filter_map(row => row.replace(">", "").words().first()?.to_int())
+    expect rows.size == 12 and numbers == List.filled_by(12, at => at + 1)
+    press(player, "ln", "Level 13")
+    expect screen(player).contains("Moves        0 hinted\n")
+  })
+}
+
+fn has_left_screen(player: HostProcess) -> Bool { player.terminal_output().contains("\x1b[?1049l") }
+
+test "Ctrl-Z writes the last keys before it stops the game, so a kill then loses nothing" {
+  at_home(() => {
+    player = begin("Moves        0", on_games)
+    set_disk_fault(each(:ok, :slow(100ms)))
+    player.type_text("d\td\x1a")
+
+    // It gives the terminal back just before it stops.
+    for _ in 0..100 {
+      if has_left_screen(player) { break }
+      wait(10ms)
+    }
+
+    expect has_left_screen(player)
+    player.signal(:kill)
+    _ = player.wait_for_exit(1s)
+    expect screen(begin("Packed in 2 moves", on_games)).contains("Best         2\n")
+  })
+}
+
+test "a save is written through a link, which stays a link and gets no lock of its own" {
+  at_home(() => {
+    quit_after(begin("Moves        0", "--save real"), "d")
+    main_host()
+      .run_function(() => file_details.make_symlink("real", "link") catch e { panic("{e}") })
+    quit_after(begin("Moves        1", "--save link"), "\td")
+    expect main_host().run_function(() => file_details.link_target("link") catch e { panic("{e}") })
+      == "real".bytes
+    expect read_file_bytes("link.lock") is none
+    expect screen(begin("Packed in 2 moves", "--save real")).contains("Best         2\n")
+  })
+}
+
+test "what's written over the save during play is named on quitting, and again at the next start" {
+  at_home(() => {
+    player = pack_it()
+    write_file("games/s", "hello")
+    player.type_text("q")
+    expect player.wait_for_exit(1s) == 1
+    expect player.terminal_output()
+      .contains("tentbag: your game isn't saved: games/s: it has changed since it was read")
+
+    next = start_command(on_games, has_terminal: true)
+    expect next.wait_for_exit(2s) == 1
+    expect next.terminal_output().contains("tentbag: the save is damaged: games/s")
+    expect games_save() == "hello".bytes
+  })
+}
+
+// Players have saves in this form, so it mustn't change by accident.
+const sample_save = """
+  0441171183ad17bf628af964018338144e9538af823407b1890200825a76b189a204e5153143e4499a6000c08d5ac0
+  aa790300c08d5ac0aa790400e0028338144e9538afe0825a76b1896000824e958af9825a76b189a104e5153143e449
+  9a6000c0865cc05aa7070183e515e4499a6000c05aa7070283e515e4499a6000c0aa7902
+  """
+
+test "a save's bytes stay the same from one version to the next" {
+  at_home(() => {
+    sample = codec.from_hex(sample_save.replace("\n", "")) else panic("it isn't hex")
+    quit_after(begin("Level 1", "--save s"), "d\td\rhar")
+    expect sample.size == 130 and read_file_bytes("s") == sample
+
+    write_file("earlier", sample)
+    player = begin("Level 2", "--save earlier")
+    expect screen(player).contains("Moves        0\n")
+    press(player, "u", "Moves        1 hinted\n")
+    press(player, "p", "Packed in 2 moves")
+    expect screen(player).contains("Best         2\n")
   })
 }
 

@@ -826,3 +826,28 @@ test "y does nothing in the list, or in a window that's too small" {
   expect render(edit session, edit app).text().contains("Moves        0\n")
   expect press(edit session, edit app, "y").text().contains("Moves        1\n")
 }
+
+test "a window that's too small says which keys still work, and play begins once it's enlarged" {
+  var app = App.new(level.generate(1)), session = ui.Session.new((40, 10))
+  expect render(edit session, edit app).text().trim_end() == """
+    This needs a window of 54 by 17.
+    p goes back a level, and q quits.
+    l lists the levels.
+    """
+  expect press(edit session, edit app, "dl").text().trim_end() == """
+    This needs a window of 54 by 17.
+    l goes back, and q quits.
+    """
+
+  _ = press(edit session, edit app, "l")
+  session.resize((80, 24))
+  screen = render(edit session, edit app).text()
+  expect screen.contains("Level 1, the backyard") and screen.contains("Moves        0\n")
+}
+
+test "a level opens at its first hinge, whatever was held when it was left" {
+  expect settled("\t np").runs() == settled("").runs()
+  screen = settled("\t npd\tnpd").text()
+  expect screen.contains("No room: that swing would hit its own pole.")
+  expect screen.contains("Moves        1\n")
+}
