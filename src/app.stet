@@ -66,7 +66,7 @@ pub type App {
   set_aside: Map<level.Number, Frozen<Progress>> = Map(),
 }
   // The player always holds a hinge.
-  claim @game.camp.has_hinge(@grip.swing(:clockwise))
+  claim @game.camp.has_hinge(@grip)
   // A refusal is never out of date, and has all of the blocking squares and no others.
   claim if @news is :refused(swing, squares) {
     swing.grip() == @grip and not squares.is_empty() and squares == @game.camp.blockers(swing)
@@ -121,7 +121,7 @@ spec fn Progress.is_on(self, number: level.Number) -> Bool {
 spec fn can_bring_back(kept: Attempt?, game: Game) -> Bool {
   if kept is some(attempt) {
     identical(attempt.game.level, game.level)
-      and attempt.game.camp.has_hinge(attempt.grip.swing(:clockwise))
+      and attempt.game.camp.has_hinge(attempt.grip)
       and not attempt.game.moves.is_empty()
       and game.moves.is_empty()
   }
@@ -130,7 +130,7 @@ spec fn can_bring_back(kept: Attempt?, game: Game) -> Bool {
 // Says that each of these swings has room in its turn, from the last of them to the first.
 spec fn can_redo(site: Camp, undone: [Swing]) -> Bool {
   next = undone.last() else return true
-  site.has_hinge(next)
+  site.has_hinge(next.grip())
     and site.after(next) returns after
     and can_redo(after, undone[..undone.size - 1])
 }
@@ -141,7 +141,7 @@ pub fn App.new(take level: Level) -> App {
 
 // Lists every hinge, each held by the side that has less of itself in the bag.
 fn grips(site: Camp) -> List<Grip> {
-  claim every grip in result { site.has_hinge(grip.swing(:clockwise)) }
+  claim every grip in result { site.has_hinge(grip) }
 
   var found = List<Grip>()
   for i, each in site.poles {
@@ -156,7 +156,7 @@ fn grips(site: Camp) -> List<Grip> {
 }
 
 fn App.hold(edit self, grip: Grip) {
-  proved require @game.camp.has_hinge(grip.swing(:clockwise))
+  proved require @game.camp.has_hinge(grip)
 
   @grip = grip
   @news = :nothing
@@ -592,7 +592,7 @@ pub fn App.resume(saved: Save) -> App? {
   }
 
   Progress { game, kept, best } = (try set_aside.swap_remove(saved.current)).into_owned()
-  if not game.camp.has_hinge(saved.grip.swing(:clockwise)) { return none }
+  if not game.camp.has_hinge(saved.grip) { return none }
   App { game, grip: saved.grip, kept, best, set_aside }
 }
 
@@ -614,6 +614,6 @@ fn Progress.resume(level: Level, saved: SavedLevel) -> Progress? {
 
   dropped = try Game.resume(level, kept.game)
   if dropped.moves.is_empty() or not game.moves.is_empty() { return none }
-  if not dropped.camp.has_hinge(kept.grip.swing(:clockwise)) { return none }
+  if not dropped.camp.has_hinge(kept.grip) { return none }
   Progress { game, kept: Attempt { game: Frozen.of(dropped), grip: kept.grip }, best: saved.best }
 }

@@ -82,11 +82,11 @@ pub fn Grip.swing(self, turn: Turn) -> Swing {
 
 pub fn Camp.pivot(self, grip: Grip) -> Square { @poles[grip.pole].squares[grip.hinge] }
 
-// Returns whether a swing names one of this camp's hinges.
-pub fn Camp.has_hinge(self, swing: Swing) -> Bool {
-  swing.pole < @poles.size
-    and @poles[swing.pole].hinges.has(swing.hinge)
-    and swing.hinge < @poles[swing.pole].squares.size
+// Returns whether a grip is on one of this camp's hinges.
+pub fn Camp.has_hinge(self, grip: Grip) -> Bool {
+  grip.pole < @poles.size
+    and @poles[grip.pole].hinges.has(grip.hinge)
+    and grip.hinge < @poles[grip.pole].squares.size
 }
 
 // Says that something is on this square, and doesn't move in this swing.
@@ -100,7 +100,7 @@ pub spec fn Camp.stands_on(self, swing: Swing, square: Square) -> Bool {
 
 // Returns whether any of the moving part passes over this square.
 pub fn Camp.sweeps(self, swing: Swing, square: Square) -> Bool {
-  require @has_hinge(swing)
+  require @has_hinge(swing.grip())
   spec squares = @poles[swing.pole].squares
   claim result == any at in 0..squares.size {
     swing.side.has(swing.hinge, at)
@@ -128,7 +128,7 @@ fn Camp.standing(self, swing: Swing) -> List<Square> {
 
 // Lists the squares that are in this swing's way.
 pub fn Camp.blockers(self, swing: Swing) -> List<Square> {
-  require @has_hinge(swing)
+  require @has_hinge(swing.grip())
   claim every square: Square {
     result.has(square) == (@stands_on(swing, square) and @sweeps(swing, square))
   }
@@ -138,7 +138,7 @@ pub fn Camp.blockers(self, swing: Swing) -> List<Square> {
 
 // Returns the camp as it is after a swing, or fails if anything is in the way.
 pub fn Camp.after(self, swing: Swing) -> Camp {
-  require @has_hinge(swing)
+  require @has_hinge(swing.grip())
   claim succeeds == @blockers(swing).is_empty()
   claim if fails Blocked { squares } { squares == @blockers(swing) }
 
@@ -193,12 +193,12 @@ pub fn Camp.after(self, swing: Swing) -> Camp {
 
 // Returns the camp as it is after a swing, or none if that names no hinge or is blocked.
 pub fn Camp.after_if_possible(self, swing: Swing) -> Camp? {
-  claim (result is not none) == (@has_hinge(swing) and @blockers(swing).is_empty())
+  claim (result is not none) == (@has_hinge(swing.grip()) and @blockers(swing).is_empty())
   claim if result is some(next) {
     identical(next, @after(swing)) and next.is_same_place_as(self)
   }
 
-  if not @has_hinge(swing) { return none }
+  if not @has_hinge(swing.grip()) { return none }
   @after(swing) catch _ { none }
 }
 

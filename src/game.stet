@@ -31,7 +31,7 @@ pub spec fn camp_after(moves: [Move], now: Camp, count: Int) -> Camp {
 }
 
 spec fn leads_to(before: Camp, swing: Swing, after: Camp) -> Bool {
-  before.has_hinge(swing) and before.after(swing) returns next and identical(next, after)
+  before.has_hinge(swing.grip()) and before.after(swing) returns next and identical(next, after)
 }
 
 // How the move count compares with the known route's.
@@ -80,7 +80,7 @@ pub fn Game.resume(level: Level, saved: SavedGame) -> Game? {
       }
     }
 
-    if not game.camp.has_hinge(swing) { return none }
+    if not game.camp.has_hinge(swing.grip()) { return none }
 
     // allow(slow-guard): a pole has only a few hinges.
     game.swing(swing) catch _ { return none }
@@ -90,7 +90,7 @@ pub fn Game.resume(level: Level, saved: SavedGame) -> Game? {
 }
 
 pub fn Game.swing(edit self, swing: Swing) {
-  require @camp.has_hinge(swing)
+  require @camp.has_hinge(swing.grip())
   claim succeeds == (old @camp).blockers(swing).is_empty()
   claim if succeeds { @moves.size == (old @moves).size + 1 }
   claim if succeeds { identical(@camp, (old @camp).after(swing)) }
@@ -119,7 +119,7 @@ pub fn Game.undo(edit self) -> Swing? {
 
 // Undoing a swing leaves the game, with its move count, exactly as it was.
 pub fn undo_takes_a_swing_back(game: Game, swing: Swing) -> ProofOnly<Bool> {
-  require game.camp.has_hinge(swing)
+  require game.camp.has_hinge(swing.grip())
   claim if succeeds { result }
 
   var played = game
