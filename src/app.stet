@@ -5,7 +5,7 @@ import ./game { Game, Hint, camp_after }
 import ./grid { Square, Turn }
 import ./level { Level }
 import ./level_list { Row }
-import ./pole { Side }
+import ./picking { Direction }
 import ./save { Save, SavedAttempt, SavedLevel }
 
 // A swing is shown in this many steps. It has already been made, so no key has to wait for them.
@@ -22,13 +22,6 @@ pub type News =
   | nothing_to_undo
   | nothing_to_redo
   | hint(Hint)
-
-pub table Direction | x: Int | y: Int {
-  left              | -1     | 0
-  right             | 1      | 0
-  up                | 0      | -1
-  down              | 0      | 1
-}
 
 // A game that a restart dropped, and the hinge and side that were held in it.
 pub data Attempt { game: Frozen<Game>, grip: Grip }
@@ -136,23 +129,7 @@ spec fn can_redo(site: Camp, undone: [Swing]) -> Bool {
 }
 
 pub fn App.new(take level: Level) -> App {
-  App { grip: grips(level.start)[0], game: Game.new(level) }
-}
-
-// Lists every hinge, each held by the side that has less of itself in the bag.
-fn grips(site: Camp) -> List<Grip> {
-  claim every grip in result { site.has_hinge(grip) }
-
-  var found = List<Grip>()
-  for i, each in site.poles {
-    for hinge in each.hinges {
-      head = each.part(hinge, :head).count(square => site.bag.has(square))
-      tail = each.part(hinge, :tail).count(square => site.bag.has(square))
-      found.push(Grip { pole: i, hinge, side: if head < tail { Side.head } else { :tail } })
-    }
-  }
-
-  found
+  App { grip: picking.first(level.start), game: Game.new(level) }
 }
 
 fn App.hold(edit self, grip: Grip) {
@@ -162,35 +139,16 @@ fn App.hold(edit self, grip: Grip) {
   @news = :nothing
 }
 
-// Picks the nearest hinge in this direction, and prefers those that are straight ahead.
 pub fn App.pick_toward(edit self, direction: Direction) {
   claim identical(@game, old @game)
 
-  site = @game.camp
-  from = site.pivot(@grip)
-  ahead = grips(site).filter(grip => offset(from, site.pivot(grip), direction).0 > 0)
-  nearest = ahead.min_by(grip => {
-    (forward, sideways) = offset(from, site.pivot(grip), direction)
-    forward + 2 * sideways
-  }) else return
-
-  @hold(nearest)
+  @hold(picking.nearest(@game.camp, @grip, direction) else return)
 }
 
-// Returns how far `to` is ahead of `from`, and how far off to either side.
-fn offset(from: Square, to: Square, direction: Direction) -> (Int, Int) {
-  (x, y) = (to.x - from.x, to.y - from.y)
-  (x * direction.x + y * direction.y, (x * direction.y + y * direction.x).abs())
-}
-
-// Steps along the hinges of each pole in turn, which is sure to reach them all.
 pub fn App.pick_along(edit self, steps: Int) {
   claim identical(@game, old @game)
 
-  all = grips(@game.camp)
-  at = all.find_where(grip => grip.pole == @grip.pole and grip.hinge == @grip.hinge)
-    else panic("the grip isn't on a hinge")
-  @hold(all[(at + steps).floor_mod(all.size)])
+  @hold(picking.along(@game.camp, @grip, steps))
 }
 
 pub fn App.switch_side(edit self) {
@@ -397,7 +355,7 @@ pub fn App.restart(edit self) {
   if not @game.moves.is_empty() { @kept = Attempt { game: Frozen.of(@game), grip: @grip } }
   if @kept is none { @undone.clear() }
   @game.restart()
-  @grip = grips(@game.camp)[0]
+  @grip = picking.first(@game.camp)
   @news = :nothing
 }
 
@@ -445,7 +403,7 @@ pub fn App.open_level(edit self, number: level.Number) {
 
   (@game, @kept, @best) = (game, kept, best)
   @undone.clear()
-  @grip = grips(@game.camp)[0]
+  @grip = picking.first(@game.camp)
   @news = :nothing
 }
 
