@@ -1,6 +1,6 @@
 import ./helpers { at, camp_with, first_fold, pole_through, second_fold, two_fold_level }
 import ./pole { Pole }
-import ./save
+import ./save { SavedAttempt }
 
 test "the arrows pick the next hinge that way, and stop at the last" {
   var app = App.new(two_fold_level())
@@ -30,7 +30,7 @@ fn seen_from(from: Square, to: Square, direction: Direction) -> (Int, Int) {
 
 test "an arrow picks a hinge that way, and no other is both as near and as much in line" {
   var app = App.new(level.generate(12))
-  (site, direction) = (app.game.level.start, each(Direction.all))
+  (site, direction) = (app.progress.game.level.start, each(Direction.all))
   hinges = site.poles.flat_map(each => each.hinges.map(hinge => each.squares[hinge]))
   for _ in hinges {
     app.pick_along(1)
@@ -46,10 +46,10 @@ test "an arrow picks a hinge that way, and no other is both as near and as much 
 
 test "stepping along reaches every hinge of every pole, either way round" {
   var app = App.new(level.generate(12)), seen = Set<Square>()
-  (steps, count) = (each(1, -1), app.game.camp.poles.sum(pole => pole.hinges.size))
+  (steps, count) = (each(1, -1), app.progress.game.camp.poles.sum(pole => pole.hinges.size))
   for _ in 0..count {
     app.pick_along(steps)
-    seen.add(app.game.camp.pivot(app.grip))
+    seen.add(app.progress.game.camp.pivot(app.grip))
   }
 
   expect seen.size == count
@@ -69,10 +69,10 @@ test "a packed bag stays packed, until a move is undone" {
   app.pick_along(1)
   app.swing(:clockwise)
   app.swing(:counterclockwise)
-  expect app.game.score() == :same
+  expect app.progress.game.score() == :same
   app.undo()
   app.undo()
-  expect app.grip == first_fold.grip() and app.game.moves.is_empty()
+  expect app.grip == first_fold.grip() and app.progress.game.moves.is_empty()
   app.undo()
   expect app.news is :nothing_to_undo
 }
@@ -82,7 +82,7 @@ test "a refusal has every square that blocked the swing" {
   app.swing(:clockwise)
   app.swing(:clockwise)
   expect app.news == :refused(first_fold, [at(2, 4), at(3, 4), at(4, 4)])
-  expect app.game.moves.size == 1
+  expect app.progress.game.moves.size == 1
 }
 
 test "a newly picked hinge is held by the side that has less of itself in the bag" {
@@ -101,7 +101,7 @@ test "undo and restart clear a refusal" {
   app.swing(:clockwise)
   app.swing(:clockwise)
   if each(true, false) { app.undo() } else { app.restart() }
-  expect app.news is :nothing and app.game.moves.is_empty()
+  expect app.news is :nothing and app.progress.game.moves.is_empty()
 }
 
 type Action =
@@ -145,7 +145,10 @@ test "play on two levels, with quits between, agrees with a plain history of eac
   for action in actions {
     edit history = histories[current]
     counted = history.positions.size
-    if action is :fold | :hint and not app.game.camp.is_packed() { history.is_hinted = true }
+    if action is :fold | :hint and not app.progress.game.camp.is_packed() {
+      history.is_hinted = true
+    }
+
     match action {
       :fold => {
         app.ask_for_hint()
@@ -170,9 +173,10 @@ test "play on two levels, with quits between, agrees with a plain history of eac
         app.redo()
         if history.dropped is none and not history.undone.is_empty() {
           history.positions.push(history.undone.remove(0))
-          expect app.news == :swinging(1) and app.grip == app.game.moves.last()?.swing.grip()
+          expect app.news == :swinging(1)
+            and app.grip == app.progress.game.moves.last()?.swing.grip()
         } else {
-          expect (app.news is :nothing_to_redo) != app.game.camp.is_packed()
+          expect (app.news is :nothing_to_redo) != app.progress.game.camp.is_packed()
         }
       }
       :restart => {
@@ -200,21 +204,22 @@ test "play on two levels, with quits between, agrees with a plain history of eac
     }
 
     edit now = histories[current]
-    if action is :fold | :swing(_) and now.positions.last() != app.game.camp.poles {
-      now.positions.push(app.game.camp.poles)
+    if action is :fold | :swing(_) and now.positions.last() != app.progress.game.camp.poles {
+      now.positions.push(app.progress.game.camp.poles)
       now.dropped = none
       now.undone.clear()
     }
 
     if action is :fold | :swing(_) | :redo
         and now.positions.size > counted
-        and app.game.camp.is_packed() {
+        and app.progress.game.camp.is_packed() {
       now.packings.push(Best { moves: now.positions.size - 1, is_hinted: now.is_hinted })
     }
 
-    expect app.game.moves.map(move => move.before.poles) + [app.game.camp.poles] == now.positions
-    expect (app.kept is none) == (now.dropped is none)
-    expect app.game.is_hinted == now.is_hinted and app.best == now.best()
+    expect app.progress.game.moves.map(move => move.before.poles) + [app.progress.game.camp.poles]
+      == now.positions
+    expect (app.progress.kept is none) == (now.dropped is none)
+    expect app.progress.game.is_hinted == now.is_hinted and app.progress.best == now.best()
   }
 }
 
@@ -231,12 +236,13 @@ test "undoing any number of swings and redoing as many changes nothing" (
   }
 
   // This may be a few more than there are swings.
-  count = undos % (app.game.moves.size + 3)
-  before = copy app.game
+  count = undos % (app.progress.game.moves.size + 3)
+  before = copy app.progress.game
   for _ in 0..count { app.undo() }
-  expect app.game.moves.size == max(before.moves.size - count, 0)
+  expect app.progress.game.moves.size == max(before.moves.size - count, 0)
   for _ in 0..count { app.redo() }
-  expect app.game.camp.poles == before.camp.poles and app.game.saved() == before.saved()
+  expect app.progress.game.camp.poles == before.camp.poles
+    and app.progress.game.saved() == before.saved()
 }
 
 test "any level opens as it was left, and opening the present one changes nothing" {
@@ -247,15 +253,15 @@ test "any level opens as it was left, and opening the present one changes nothin
   app.open_level(1)
   expect app.grip == held
   app.open_level(40)
-  expect app.game.level.number == 40 and app.game.moves.is_empty()
+  expect app.progress.game.level.number == 40 and app.progress.game.moves.is_empty()
   app.open_level(1)
-  expect app.game.moves.size == 1
+  expect app.progress.game.moves.size == 1
 }
 
 test "a save with something that the rules don't allow isn't resumed" {
   var app = App.new(level.generate(1))
   app.swing(:clockwise)
-  (good, swing) = (app.saved(), app.game.moves[0].swing)
+  (good, swing) = (app.saved(), app.progress.game.moves[0].swing)
   played = good.levels[1].game
   fresh = save.SavedGame { ..played, swings: [] }
   nowhere = Grip { ..app.grip, hinge: 99 }

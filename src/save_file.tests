@@ -19,7 +19,7 @@ test "a missing or empty save starts afresh, and what's written is resumed" {
   expect app is none
   file.write(on_level(3))
   _ = take file
-  expect open(place()).1?.game.level.number == 3
+  expect open(place()).1?.progress.game.level.number == 3
 }
 
 test "a second copy is refused, even through a link, until the first has ended" {

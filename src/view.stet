@@ -76,7 +76,7 @@ fn show_level(edit app: App, warning: Str) {
   if is_letter_pressed('l') { app.open_list() }
 
   ui.with_size((columns, rows) => {
-    (board_width, board_height) = board.size(app.game.camp)
+    (board_width, board_height) = board.size(app.progress.game.camp)
     middle_height = max(board_height, count_rows + key_list.size)
     (width, height) = (board_width + 2 + sidebar_width, middle_height + 3 + message_rows)
     if columns < width or rows < height {
@@ -91,16 +91,24 @@ fn show_level(edit app: App, warning: Str) {
     ui.column(height: :fixed(top), () => {})
     ui.column(gap: 1, () => {
       ui.column(padding: (left, 0), () => {
-        title(app.game.level.number)
+        title(app.progress.game.level.number)
         ui.label(warning, style: bad)
         ui.row(height: :fixed(middle_height), gap: 2, () => {
           ui.canvas(width: :fixed(board_width), (edit frame) => draw_board(edit frame, app))
-          ui.column(width: :fixed(sidebar_width), () => sidebar(app.game, app.best))
+          ui.column(
+            width: :fixed(sidebar_width),
+            () => sidebar(app.progress.game, app.progress.best),
+          )
         })
       })
 
-      if app.game.score() is some(score) {
-        show_verdict(verdict(app.game, score), left, columns, message_rows + rows - top - height)
+      if app.progress.game.score() is some(score) {
+        show_verdict(
+          verdict(app.progress.game, score),
+          left,
+          columns,
+          message_rows + rows - top - height,
+        )
       } else {
         (text, style) = message(app)
         ui.column(padding: (left, 0), () => ui.text(text, style: style))
@@ -125,7 +133,7 @@ fn handle_keys(edit app: App) {
   if is_letter_pressed('y') { app.redo() }
   if is_letter_pressed('r') { app.restart() }
   if is_letter_pressed('h') { app.ask_for_hint() }
-  if app.game.camp.is_packed() and ui.is_pressed(:enter) { app.change_level(1) }
+  if app.progress.game.camp.is_packed() and ui.is_pressed(:enter) { app.change_level(1) }
 }
 
 // With Caps Lock on, this arrives as a capital.
@@ -144,11 +152,11 @@ fn is_backspace_pressed() -> Bool {
 }
 
 fn draw_board(edit frame: tui.Frame, app: App) {
-  site = app.game.camp
+  site = app.progress.game.camp
   match app.news {
     :refused(swing, blockers) => board.draw_refusal(edit frame, site, swing, blockers)
     :swinging(step) => {
-      move = app.game.moves.last() else panic("no swing was made")
+      move = app.progress.game.moves.last() else panic("no swing was made")
       board.draw_midway(edit frame, move.before, move.swing, F64(step) / F64(swing_steps))
     }
     else => board.draw(edit frame, site, if site.is_packed() { none } else { app.grip })
@@ -183,12 +191,13 @@ fn count_row(name: Str, count: Int, is_hinted: Bool) -> Text {
 fn message(app: App) -> (Text, Style) {
   offer = "u brings your attempt back, until you make a swing."
   match app.news {
-    :nothing if app.kept is not none => ("You restarted this level.\n{offer}", Style {})
+    :nothing if app.progress.kept is not none => ("You restarted this level.\n{offer}", Style {})
     :nothing | :swinging(_) =>
       ("Fold every pole into the bag's outline.\nEach corner and ● is a hinge.", Style {})
     :refused(_, squares) => ("No room: that swing would hit {culprits(app, squares)}.", bad)
     :nothing_to_undo => ("There's nothing to undo.", Style {})
-    :nothing_to_redo if app.kept is not none => ("There's nothing to redo.\n{offer}", Style {})
+    :nothing_to_redo if app.progress.kept is not none =>
+      ("There's nothing to redo.\n{offer}", Style {})
     :nothing_to_redo => ("There's nothing to redo.", Style {})
     :hint(hint) => (advice(hint), bold)
   }
@@ -231,7 +240,7 @@ fn show_verdict(summary: Str, margin: Size, columns: Size, rows: Int) {
 fn culprits(app: App, squares: [Square]) -> Text {
   var names = List<Text>()
   for square in squares {
-    names.push_unique(name_of(app.game.camp, app.grip.pole, square))
+    names.push_unique(name_of(app.progress.game.camp, app.grip.pole, square))
   }
 
   last = names.pop() else panic("nothing blocked the swing")

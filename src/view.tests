@@ -82,7 +82,7 @@ test "each refused key shows all of its blockers, names them, and moves nothing"
   var named = Set<Text>()
   for number in [1, 4, 8] {
     var app = App.new(level.generate(number)), session = ui.Session.new((80, 24))
-    site = app.game.level.start
+    site = app.progress.game.level.start
     for _ in 0..site.poles.sum(each => each.hinges.size) {
       for (keys, turn) in [
         ("\ta", Turn.counterclockwise),
@@ -137,7 +137,7 @@ test "a window that's too small says so, and takes no moves" {
   var app = App.new(two_fold_level()), session = ui.Session.new((40, 10))
   session.send_keys("d")
   expect render(edit session, edit app).text().contains("needs a window of 52 by 17")
-  expect app.game.moves.is_empty()
+  expect app.progress.game.moves.is_empty()
 }
 
 test "Enter goes on only from a packed bag, and n and p from anywhere" {
@@ -164,7 +164,7 @@ test "a hint says how to get back to the known route" {
 
 test "a player who does as the hints say packs every level" {
   var app = App.new(level.generate(each(1..=12))), session = ui.Session.new((80, 24))
-  for _ in 0..app.game.level.route.size {
+  for _ in 0..app.progress.game.level.route.size {
     session.send_keys("h")
     screen = render(edit session, edit app).text()
     (_, some(rest)) = screen.cut_text("Press ") else panic("no hint")
@@ -178,7 +178,7 @@ test "any keys leave a count of the swings made and not undone" (choices: List<u
   set_time_limit(120s)
   keys = ["a", "d", "a", "d", " ", "\t", "\x1b[A", "\x1b[B", "\x1b[C", "\x1b[D", "u", "y", "h", "r"]
   var app = App.new(level.generate(4)), session = ui.Session.new((80, 24))
-  var positions = List.filled(1, app.game.camp.poles), dropped = List<List<Pole>>()
+  var positions = List.filled(1, app.progress.game.camp.poles), dropped = List<List<Pole>>()
   var undone = List<List<Pole>>(), mark = "", dropped_mark = ""
   for choice in choices {
     key = keys[choice % keys.size]
@@ -195,13 +195,13 @@ test "any keys leave a count of the swings made and not undone" (choices: List<u
     if key == "u" and positions.size > 1 { undone.push(positions.remove(positions.size - 1)) }
     if key == "y" and dropped.is_empty() and undone.pop() is some(poles) { positions.push(poles) }
     if key == "u" { positions.append(replace(edit dropped, [])) }
-    if (key == "a" or key == "d") and positions.last() != app.game.camp.poles {
-      positions.push(app.game.camp.poles)
+    if (key == "a" or key == "d") and positions.last() != app.progress.game.camp.poles {
+      positions.push(app.progress.game.camp.poles)
       dropped.clear()
       undone.clear()
     }
 
-    expect positions.last() == app.game.camp.poles
+    expect positions.last() == app.progress.game.camp.poles
     expect screen.contains("Moves        {positions.size - 1}{mark}\n")
   }
 }
@@ -225,9 +225,9 @@ test "a swing is shown passing over the ground, and then at rest" {
 
 test "a swing is shown going the way that it went, over the squares that it swept" {
   var app = App.new(level.generate(each(1, 4, 9))), session = ui.Session.new((80, 24))
-  route = copy app.game.level.route
+  route = copy app.progress.game.level.route
   for swing in route {
-    before = copy app.game.camp
+    before = copy app.progress.game.camp
     session.send_keys(if swing.turn is :clockwise { "hd" } else { "ha" })
     for _ in 1..swing_steps {
       passing = squares_where(render(edit session, edit app), shown => shown.text == "• ")
@@ -235,7 +235,7 @@ test "a swing is shown going the way that it went, over the squares that it swep
       session.advance(step_time)
     }
 
-    expect drawn_as_pole(render(edit session, edit app)) == pole_squares(app.game.camp)
+    expect drawn_as_pole(render(edit session, edit app)) == pole_squares(app.progress.game.camp)
   }
 }
 
@@ -317,7 +317,7 @@ test "a packed bag is drawn with nothing held, and no landing places" {
   }
 
   frame = render(edit session, edit app)
-  expect drawn_as_pole(frame) == Set.of(app.game.camp.bag.squares())
+  expect drawn_as_pole(frame) == Set.of(app.progress.game.camp.bag.squares())
   expect squares_where(frame, shown => shown.left.reverse or shown.text == "a ").is_empty()
 }
 
@@ -404,17 +404,23 @@ test "every capital does just what its small letter does, in any window" {
   size = each((80, 24), (40, 10))
   var before = App.new(level.generate(2))
   before.ask_for_hint()
-  before.swing(before.game.level.route[0].turn)
+  before.swing(before.progress.game.level.route[0].turn)
 
   // This leaves a swing to undo, and another to redo.
-  before.swing(before.game.level.route[0].turn.opposite)
+  before.swing(before.progress.game.level.route[0].turn.opposite)
   before.undo()
   before.switch_side()
   for letter in "abcdefghijklmnopqrstuvwxyz".char_list() {
     [small, capital] = [letter, letter.upper_ascii()].map(key => {
       var app = copy before, session = ui.Session.new(size)
       frame = press(edit session, edit app, "{key}")
-      (frame.runs(), session.has_quit(), app.game.level.number, app.game.moves.size, app.grip)
+      (
+        frame.runs(),
+        session.has_quit(),
+        app.progress.game.level.number,
+        app.progress.game.moves.size,
+        app.grip,
+      )
     }) else panic("there are two keys")
 
     expect (letter, capital) == (letter, small)
@@ -630,7 +636,7 @@ test "a later level is listed for its moves, its kept attempt or its best, but n
     app.ask_for_hint()
     for step in 0..swings {
       app.ask_for_hint()
-      app.swing(app.game.level.route[step].turn)
+      app.swing(app.progress.game.level.route[step].turn)
     }
 
     if number == 13 { app.restart() }
@@ -665,7 +671,7 @@ test "only the list's own keys do anything there" {
   }
 
   expect press(edit session, edit app, "abcdefghijkmnoprstuvwxyz ADURHNP").runs() == list.runs()
-  expect app.game.moves.size == 1 and app.grip == app.game.level.route[0].grip()
+  expect app.progress.game.moves.size == 1 and app.grip == app.progress.game.level.route[0].grip()
   expect not session.has_quit()
   _ = press(edit session, edit app, "q")
   expect session.has_quit()
