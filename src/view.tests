@@ -4,39 +4,27 @@ import ./helpers {
 }
 import ./level { Level }
 import ./pole { Pole }
-
-fn render(edit session: ui.Session, edit app: App) -> tui.Frame {
-  session.render((edit provider) => with ui.View = edit provider { show(edit app) })
+import ./screen_tests/player {
+  Player, above_message, backspace, down, escape, frame_after, left, level_1_at_rest, level_1_best,
+  on_level, on_made_up_level, right, shift_tab, up, words_on,
 }
-
-fn frame_after(
-  keys: Str,
-  level: Level = two_fold_level(),
-  size: (Int, Int) = (80, 24),
-) -> tui.Frame {
-  var app = App.new(level), session = ui.Session.new(size)
-  session.send_keys(keys)
-  render(edit session, edit app)
-}
-
-fn press(edit session: ui.Session, edit app: App, keys: Str) -> tui.Frame {
-  session.send_keys(keys)
-  render(edit session, edit app)
-}
-
-fn screen_after(keys: Str) -> Text { frame_after(keys).text() }
 
 test "swings are counted beside the known route" {
-  expect screen_after("").contains("Moves        0") and screen_after("").contains("Known route  2")
-  expect screen_after("d").contains("Moves        1")
-  expect screen_after(each("du", "dar", "a")).contains("Moves        0")
+  expect on_made_up_level("").text().contains("Moves        0")
+    and on_made_up_level("").text().contains("Known route  2")
+  expect on_made_up_level("d").text().contains("Moves        1")
+  expect on_made_up_level(each("du", "dar", "a")).text().contains("Moves        0")
 }
 
 test "packing the bag compares the count with the known route" {
-  pick = each("\t", "\x1b[B", "\x1b[Z")
-  expect screen_after("d{pick}d").contains("Packed in 2 moves, the same as the known route.")
-  expect screen_after("dad{pick}d").contains("Packed in 4 moves, 2 more than the known route.")
-  expect not screen_after("d{pick}").contains("Packed")
+  pick = each("\t", down, shift_tab)
+  expect on_made_up_level("d{pick}d")
+    .text()
+    .contains("Packed in 2 moves, the same as the known route.")
+  expect on_made_up_level("dad{pick}d")
+    .text()
+    .contains("Packed in 4 moves, 2 more than the known route.")
+  expect not on_made_up_level("d{pick}").text().contains("Packed")
 }
 
 test "a game that beats the known route is told so" {
@@ -47,8 +35,8 @@ test "a game that beats the known route is told so" {
 }
 
 test "a refusal says what's in the way" {
-  expect screen_after("a").contains("No room: that swing would hit a tree.")
-  expect screen_after("dd").contains("No room: that swing would hit its own pole.")
+  expect on_made_up_level("a").text().contains("No room: that swing would hit a tree.")
+  expect on_made_up_level("dd").text().contains("No room: that swing would hit its own pole.")
 }
 
 fn has_marked_tree(frame: tui.Frame) -> Bool {
@@ -56,8 +44,8 @@ fn has_marked_tree(frame: tui.Frame) -> Bool {
 }
 
 test "a refusal shows the swept area and the blocker, until the next key" {
-  expect has_marked_tree(frame_after("a")) and not has_marked_tree(frame_after("a "))
-  expect screen_after("a").contains("│ : /\\: : ")
+  expect has_marked_tree(on_made_up_level("a")) and not has_marked_tree(on_made_up_level("a "))
+  expect on_made_up_level("a").text().contains("│ : /\\: : ")
 }
 
 // Returns the words for the things on these squares.
@@ -81,8 +69,8 @@ test "each refused key shows all of its blockers, names them, and moves nothing"
   set_time_limit(120s)
   var named = Set<Text>()
   for number in [1, 4, 8] {
-    var app = App.new(level.generate(number)), session = ui.Session.new((80, 24))
-    site = app.progress.game.level.start
+    var player = Player.on(level.generate(number))
+    site = player.game().level.start
     for _ in 0..site.poles.sum(each => each.hinges.size) {
       for (keys, turn) in [
         ("\ta", Turn.counterclockwise),
@@ -90,12 +78,12 @@ test "each refused key shows all of its blockers, names them, and moves nothing"
         (" a", :counterclockwise),
         ("d", :clockwise),
       ] {
-        frame = press(edit session, edit app, keys)
-        blockers = site.blockers(app.grip.swing(turn))
+        frame = player.press(keys)
+        blockers = site.blockers(player.app.grip.swing(turn))
         expect marked(frame) == Set.of(blockers)
         if blockers.is_empty() {
           expect frame.text().contains("Moves        1") and not frame.text().contains("No room")
-          session.send_keys("u")
+          player.session.send_keys("u")
           continue
         }
 
@@ -103,8 +91,8 @@ test "each refused key shows all of its blockers, names them, and moves nothing"
           and drawn_as_pole(frame) == pole_squares(site)
 
         // The message may wrap in the middle of a name.
-        message = frame.text().words().list().join(" ")
-        things = things_on(site, app.grip.pole, blockers)
+        message = words_on(frame)
+        things = things_on(site, player.app.grip.pole, blockers)
         for thing in ["the fence", "a tree", "the cooler", "its own pole", "another pole"] {
           expect message.count(thing) == if things.has(thing) { 1 } else { 0 }
         }
@@ -126,64 +114,63 @@ test "a refusal lists several things in one sentence" {
   expect screen.contains("No room: that swing would hit the cooler and a tree.")
 }
 
-test "Space swings the other side" { expect screen_after(" ").contains("╞═════●━●━━━━━┥") }
+test "Space swings the other side" {
+  expect on_made_up_level(" ").text().contains("╞═════●━●━━━━━┥")
+}
 
 test "every campsite fits in 80 by 24, with all of its words" {
-  screen = frame_after("", level.generate(each(1..=12))).text()
+  screen = on_level(each(1..=12), "").text()
   expect screen.contains("quit") and screen.contains("is a hinge.") and not screen.contains("…")
 }
 
 test "a window that's too small says so, and takes no moves" {
-  var app = App.new(two_fold_level()), session = ui.Session.new((40, 10))
-  session.send_keys("d")
-  expect render(edit session, edit app).text().contains("needs a window of 52 by 17")
-  expect app.progress.game.moves.is_empty()
+  var player = Player.on(two_fold_level(), size: (40, 10))
+  expect player.press("d").text().contains("needs a window of 52 by 17")
+  expect player.game().moves.is_empty()
 }
 
 test "Enter goes on only from a packed bag, and n and p from anywhere" {
-  expect screen_after(each("\r", "p", "np")).contains("Level 1, the backyard")
-  expect screen_after(each("d\td\r", "n", "nnp")).contains("Level 2, the meadow")
+  expect on_made_up_level(each("\r", "p", "np")).text().contains("Level 1, the backyard")
+  expect on_made_up_level(each("d\td\r", "n", "nnp")).text().contains("Level 2, the meadow")
 }
 
 test "a level is as the player left it when they come back" {
-  expect screen_after("dn").contains("Moves        0")
-  expect screen_after("dnnpp").contains("Moves        1")
-  expect screen_after("dnpunp").contains("Moves        0")
-  expect screen_after("dn{each("a", "d", "u", "r", "h", " ", "\t")}p").contains("Moves        1")
+  expect on_made_up_level("dn").text().contains("Moves        0")
+  expect on_made_up_level("dnnpp").text().contains("Moves        1")
+  expect on_made_up_level("dnpunp").text().contains("Moves        0")
+  expect on_made_up_level("dn{each("a", "d", "u", "r", "h", " ", "\t")}p")
+    .text()
+    .contains("Moves        1")
 }
 
 test "there's nothing after the largest level number" {
-  expect frame_after("n", level.generate(Int.max_value()))
-    .text()
-    .contains("Level {Int.max_value()}")
+  expect on_level(Int.max_value(), "n").text().contains("Level {Int.max_value()}")
 }
 
 test "a hint says how to get back to the known route" {
-  expect screen_after("\tdh").contains("Undo 1 move to get back to it.")
+  expect on_made_up_level("\tdh").text().contains("Undo 1 move to get back to it.")
 }
 
 test "a player who does as the hints say packs every level" {
-  var app = App.new(level.generate(each(1..=12))), session = ui.Session.new((80, 24))
-  for _ in 0..app.progress.game.level.route.size {
-    session.send_keys("h")
-    screen = render(edit session, edit app).text()
+  var player = Player.on(level.generate(each(1..=12)))
+  for _ in 0..player.game().level.route.size {
+    screen = player.press("h").text()
     (_, some(rest)) = screen.cut_text("Press ") else panic("no hint")
-    session.send_keys(rest[..1])
+    player.session.send_keys(rest[..1])
   }
 
-  expect render(edit session, edit app).text().contains("the same as the known route.")
+  expect player.look().text().contains("the same as the known route.")
 }
 
 test "any keys leave a count of the swings made and not undone" (choices: List<u8>) {
   set_time_limit(120s)
-  keys = ["a", "d", "a", "d", " ", "\t", "\x1b[A", "\x1b[B", "\x1b[C", "\x1b[D", "u", "y", "h", "r"]
-  var app = App.new(level.generate(4)), session = ui.Session.new((80, 24))
-  var positions = List.filled(1, app.progress.game.camp.poles), dropped = List<List<Pole>>()
+  keys = ["a", "d", "a", "d", " ", "\t", up, down, right, left, "u", "y", "h", "r"]
+  var player = Player.on(level.generate(4))
+  var positions = List.filled(1, player.game().camp.poles), dropped = List<List<Pole>>()
   var undone = List<List<Pole>>(), mark = "", dropped_mark = ""
   for choice in choices {
     key = keys[choice % keys.size]
-    session.send_keys(key)
-    screen = render(edit session, edit app).text()
+    screen = player.press(key).text()
     if key == "h" and not screen.contains("Packed") { mark = " hinted" }
     if key == "r" and positions.size > 1 {
       (dropped, dropped_mark) = (positions.split_off(1), mark)
@@ -195,139 +182,135 @@ test "any keys leave a count of the swings made and not undone" (choices: List<u
     if key == "u" and positions.size > 1 { undone.push(positions.remove(positions.size - 1)) }
     if key == "y" and dropped.is_empty() and undone.pop() is some(poles) { positions.push(poles) }
     if key == "u" { positions.append(replace(edit dropped, [])) }
-    if (key == "a" or key == "d") and positions.last() != app.progress.game.camp.poles {
-      positions.push(app.progress.game.camp.poles)
+    if (key == "a" or key == "d") and positions.last() != player.game().camp.poles {
+      positions.push(player.game().camp.poles)
       dropped.clear()
       undone.clear()
     }
 
-    expect positions.last() == app.progress.game.camp.poles
+    expect positions.last() == player.game().camp.poles
     expect screen.contains("Moves        {positions.size - 1}{mark}\n")
   }
 }
 
 test "p goes back from a campsite that's too large for the window" {
-  expect frame_after("nnn", size: (56, 18)).text().contains("needs a window")
-  expect frame_after("nnnppp", size: (56, 18)).text().contains("Level 1")
+  expect on_made_up_level("nnn", size: (56, 18)).text().contains("needs a window")
+  expect on_made_up_level("nnnppp", size: (56, 18)).text().contains("Level 1")
 }
 
 test "a swing is shown passing over the ground, and then at rest" {
-  var app = App.new(two_fold_level()), session = ui.Session.new((80, 24))
-  session.send_keys("d")
+  var player = Player.on(two_fold_level())
+  player.session.send_keys("d")
   for _ in 1..swing_steps {
-    expect render(edit session, edit app).text().count("•") >= 3
-    session.advance(step_time)
+    expect player.look().text().count("•") >= 3
+    player.session.advance(step_time)
   }
 
-  screen = render(edit session, edit app).text()
-  expect not screen.contains("•") and screen.contains("┝━━━━━┓") and session.next_timeout() is none
+  screen = player.look().text()
+  expect not screen.contains("•")
+    and screen.contains("┝━━━━━┓")
+    and player.session.next_timeout() is none
 }
 
 test "a swing is shown going the way that it went, over the squares that it swept" {
-  var app = App.new(level.generate(each(1, 4, 9))), session = ui.Session.new((80, 24))
-  route = copy app.progress.game.level.route
+  var player = Player.on(level.generate(each(1, 4, 9)))
+  route = copy player.game().level.route
   for swing in route {
-    before = copy app.progress.game.camp
-    session.send_keys(if swing.turn is :clockwise { "hd" } else { "ha" })
+    before = copy player.game().camp
+    player.session.send_keys(if swing.turn is :clockwise { "hd" } else { "ha" })
     for _ in 1..swing_steps {
-      passing = squares_where(render(edit session, edit app), shown => shown.text == "• ")
+      passing = squares_where(player.look(), shown => shown.text == "• ")
       expect not passing.is_empty() and passing.all(square => before.sweeps(swing, square))
-      session.advance(step_time)
+      player.session.advance(step_time)
     }
 
-    expect drawn_as_pole(render(edit session, edit app)) == pole_squares(app.progress.game.camp)
+    expect drawn_as_pole(player.look()) == pole_squares(player.game().camp)
   }
 }
 
 test "a pole's tip goes steadily from where it was to where it lands" {
-  var app = App.new(two_fold_level()), session = ui.Session.new((80, 24))
-  session.send_keys("d")
+  var player = Player.on(two_fold_level())
+  player.session.send_keys("d")
 
   // The tip is four squares from the hinge at (5, 4), and turns by 15 degrees at each step.
   for tip in [at(9, 5), at(8, 6), at(8, 7), at(7, 7), at(6, 8)] {
-    frame = render(edit session, edit app)
+    frame = player.look()
     expect squares_where(frame, shown => shown.text == "• ").has(tip)
     expect drawn_as_pole(frame) == Set.of([at(2, 4), at(3, 4), at(4, 4), at(5, 4)])
-    session.advance(step_time)
+    player.session.advance(step_time)
   }
 }
 
 test "u and Backspace each undo one swing" {
-  key = each("u", "\x7f")
-  expect screen_after("dad{key}").contains("Moves        2")
-  expect frame_after("d{key}").runs() == frame_after("").runs()
-  expect screen_after(key).contains("There's nothing to undo.")
-}
-
-// Returns the rows down to the last of the campsite and the sidebar.
-fn above_message(frame: tui.Frame) -> List<List<tui.Run>> {
-  last = frame.text().lines().find_last_where(line => line.contains("▒") or line.contains("quit"))
-    else panic("there's no campsite")
-  copy frame.runs()[..=last]
+  key = each("u", backspace)
+  expect on_made_up_level("dad{key}").text().contains("Moves        2")
+  expect on_made_up_level("d{key}").runs() == on_made_up_level("").runs()
+  expect on_made_up_level(key).text().contains("There's nothing to undo.")
 }
 
 test "r takes back every swing, even from a packed bag" {
   // Packing the bag has set a best, which stays.
-  expect above_message(frame_after("d\tdr")) == above_message(frame_after("d\tduu"))
-  expect read_board(frame_after("d\tdr")) == read_board(frame_after(""))
-  expect above_message(frame_after("dadr")) == above_message(frame_after(""))
+  expect above_message(on_made_up_level("d\tdr")) == above_message(on_made_up_level("d\tduu"))
+  expect read_board(on_made_up_level("d\tdr")) == read_board(on_made_up_level(""))
+  expect above_message(on_made_up_level("dadr")) == above_message(on_made_up_level(""))
 }
 
-// Returns the squares that are highlighted as the held hinge, after these keys.
-fn held_after(keys: Str, level: Level = two_fold_level()) -> List<Square> {
-  squares_where(frame_after(keys, level), shown => shown.left.reverse).keys()
+// Returns the squares that are highlighted as the held hinge.
+fn highlighted(frame: tui.Frame) -> List<Square> {
+  squares_where(frame, shown => shown.left.reverse).keys()
 }
 
 test "each arrow moves the highlight its own way" {
-  (up, down, right, left) = ("\x1b[A", "\x1b[B", "\x1b[C", "\x1b[D")
-  expect held_after("{up}{down}{left}") == [at(5, 4)]
-  expect held_after(right) == [at(6, 4)] and held_after("{right}{left}") == [at(5, 4)]
-  expect held_after("d{down}") == [at(5, 5)] and held_after("d{down}{up}") == [at(5, 4)]
+  expect highlighted(on_made_up_level("{up}{down}{left}")) == [at(5, 4)]
+  expect highlighted(on_made_up_level(right)) == [at(6, 4)]
+    and highlighted(on_made_up_level("{right}{left}")) == [at(5, 4)]
+  expect highlighted(on_made_up_level("d{down}")) == [at(5, 5)]
+    and highlighted(on_made_up_level("d{down}{up}")) == [at(5, 4)]
 }
 
 test "Tab goes to the next hinge, and Shift-Tab to the one before" {
   known = level.generate(4)
   hinges = known.start.poles.flat_map(each => each.hinges.map(hinge => each.squares[hinge]))
-  expect hinges.size > 2 and held_after("\t", known) == [hinges[1]]
-  expect held_after("\x1b[Z", known) == [hinges[hinges.size - 1]]
+  expect hinges.size > 2 and highlighted(frame_after("\t", known)) == [hinges[1]]
+  expect highlighted(frame_after(shift_tab, known)) == [hinges[hinges.size - 1]]
 }
 
 test "a hint names the turn that its key makes" {
-  expect screen_after("h").contains("swings this part clockwise.")
-  expect screen_after("h").contains("Press d.")
+  expect on_made_up_level("h").text().contains("swings this part clockwise.")
+  expect on_made_up_level("h").text().contains("Press d.")
 }
 
 test "a hint counts only the moves since the player left the known route" {
-  expect screen_after("d\ta\t dh").contains("Undo 2 moves to get back to it.")
+  expect on_made_up_level("d\ta\t dh").text().contains("Undo 2 moves to get back to it.")
 }
 
 test "the window that it asks for is just large enough" {
-  screen = frame_after("d", size: (52, 17)).text()
+  screen = on_made_up_level("d", size: (52, 17)).text()
   expect screen.contains("Moves        1") and screen.contains("is a hinge.")
   expect screen.contains("quit") and not screen.contains("…")
-  expect frame_after("", size: each((51, 17), (52, 16))).text().contains("needs a window")
+  expect on_made_up_level("", size: each((51, 17), (52, 16))).text().contains("needs a window")
 }
 
 test "a packed bag is drawn with nothing held, and no landing places" {
-  var app = App.new(two_fold_level()), session = ui.Session.new((80, 24))
-  session.send_keys("d\td")
+  var player = Player.on(two_fold_level())
+  player.session.send_keys("d\td")
   for _ in 1..swing_steps {
-    _ = render(edit session, edit app)
-    session.advance(step_time)
+    _ = player.look()
+    player.session.advance(step_time)
   }
 
-  frame = render(edit session, edit app)
-  expect drawn_as_pole(frame) == Set.of(app.progress.game.camp.bag.squares())
+  frame = player.look()
+  expect drawn_as_pole(frame) == Set.of(player.game().camp.bag.squares())
   expect squares_where(frame, shown => shown.left.reverse or shown.text == "a ").is_empty()
 }
 
 test "the list of keys says which way a and d turn" {
-  expect screen_after("").contains("a     counterclockwise")
-  expect screen_after("").contains("d     clockwise")
+  expect on_made_up_level("").text().contains("a     counterclockwise")
+  expect on_made_up_level("").text().contains("d     clockwise")
 }
 
 test "with 16 colors, the tree that blocks a swing is all that's red" {
-  expect red_squares(frame_after("a")).keys() == [at(7, 2)]
+  expect red_squares(on_made_up_level("a")).keys() == [at(7, 2)]
 }
 
 test "with 16 colors, the landing lines still show where they cross the bag" {
@@ -339,21 +322,23 @@ test "with 16 colors, the landing lines still show where they cross the bag" {
 }
 
 test "Backspace undoes a swing where it's sent as Ctrl-H" {
-  expect screen_after("d\x08").contains("Moves        0")
+  expect on_made_up_level("d\x08").text().contains("Moves        0")
 }
 
-test "Shift-Tab steps back on the Linux console" { expect held_after("\t\x1b\t") == [at(5, 4)] }
+test "Shift-Tab steps back on the Linux console" {
+  expect highlighted(on_made_up_level("\t\x1b\t")) == [at(5, 4)]
+}
 
 // These are from terminfo, for xterm, screen, tmux, rxvt, linux, vt100 and vt220.
 test "each named key does the same, whichever way a terminal sends it" {
   (before, usual, other) = each(
-    ("d\t", "\x1b[A", "\x1bOA"),
-    ("d", "\x1b[B", "\x1bOB"),
-    ("", "\x1b[C", "\x1bOC"),
-    ("\t", "\x1b[D", "\x1bOD"),
+    ("d\t", up, "\x1bOA"),
+    ("d", down, "\x1bOB"),
+    ("", right, "\x1bOC"),
+    ("\t", left, "\x1bOD"),
     ("d\td", "\r", "\x1bOM"),
-    ("d", "\x7f", "\x08"),
-    ("", "\x1b[Z", "\x1b\t"),
+    ("d", backspace, "\x08"),
+    ("", shift_tab, "\x1b\t"),
   )
 
   // It takes a third hinge to tell a step back from a step forward.
@@ -371,7 +356,7 @@ fn mark_at(frame: tui.Frame, column: Int, row: Int) -> Char? {
 
 test "level 1 shows the left side of the bag, which its landing lines run along" {
   for keys in ["", "a"] {
-    frame = frame_after(keys, level.generate(1))
+    frame = on_level(1, keys)
     expect [3, 4, 6].map(row => mark_at(frame, 5, row)) == ['╭', '╎', '╰']
     if keys == "" {
       expect mark_at(frame, 5, 2) == 'd' and mark_at(frame, 5, 8) == 'a'
@@ -382,20 +367,20 @@ test "level 1 shows the left side of the bag, which its landing lines run along"
 }
 
 test "on level 12, the line whose tip is on the fence still has its letter" {
-  frame = frame_after("", level.generate(12))
+  frame = on_level(12, "")
   expect mark_at(frame, 20, 3) == 'd' and mark_at(frame, 25, 13) == 'a'
 }
 
 test "level 1 can be played with Caps Lock on" {
-  var app = App.new(level.generate(1)), session = ui.Session.new((80, 24))
-  screen = press(edit session, edit app, "D\tD").text()
+  var player = Player.on(level.generate(1))
+  screen = player.press("D\tD").text()
   expect screen.contains("Packed in 2 moves, the same as the known route.")
-  expect press(edit session, edit app, "U").text().contains("Moves        1\n")
-  expect press(edit session, edit app, "N").text().contains("Level 2, the meadow")
-  back = press(edit session, edit app, "P").text()
+  expect player.press("U").text().contains("Moves        1\n")
+  expect player.press("N").text().contains("Level 2, the meadow")
+  back = player.press("P").text()
   expect back.contains("Level 1, the backyard") and back.contains("Moves        1\n")
-  _ = press(edit session, edit app, "Q")
-  expect session.has_quit()
+  _ = player.press("Q")
+  expect player.session.has_quit()
 }
 
 // The second window is too small to play in.
@@ -412,23 +397,20 @@ test "every capital does just what its small letter does, in any window" {
   before.switch_side()
   for letter in "abcdefghijklmnopqrstuvwxyz".char_list() {
     [small, capital] = [letter, letter.upper_ascii()].map(key => {
-      var app = copy before, session = ui.Session.new(size)
-      frame = press(edit session, edit app, "{key}")
+      var player = Player.new(before, size)
+      frame = player.press("{key}")
       (
         frame.runs(),
-        session.has_quit(),
-        app.progress.game.level.number,
-        app.progress.game.moves.size,
-        app.grip,
+        player.session.has_quit(),
+        player.game().level.number,
+        player.game().moves.size,
+        player.app.grip,
       )
     }) else panic("there are two keys")
 
     expect (letter, capital) == (letter, small)
   }
 }
-
-// Returns the screen's words with one space between them, however they were wrapped.
-fn words_on(frame: tui.Frame) -> Text { frame.text().words().list().join(" ") }
 
 // Returns level 1, packed after this many swings to and fro that got nowhere.
 fn packed_after(detours: Int, is_hinted: Bool = false) -> App {
@@ -447,8 +429,8 @@ fn packed_after(detours: Int, is_hinted: Bool = false) -> App {
 
 test "the verdict on 10,002 moves fits level 1's smallest window" {
   set_time_limit(120s)
-  var app = packed_after(5_000), session = ui.Session.new((54, 17))
-  words = words_on(render(edit session, edit app))
+  var player = Player.new(packed_after(5_000), size: (54, 17))
+  words = words_on(player.look())
   expect words.contains("Packed in 10,002 moves, 10,000 more than the known route.")
   expect words.ends_with("Enter: next level. r: try again.")
   expect words.contains("Moves 10,002") and not words.contains("…")
@@ -475,13 +457,13 @@ test "the whole verdict shows in any window, and in full words wherever they fit
     (5_000, "10,002", "10,000"),
   )
   (is_hinted, with_hints, mark) = each((false, "", ""), (true, " with hints", " hinted"))
-  var app = packed_after(detours, is_hinted)
+  var player = Player.new(packed_after(detours, is_hinted))
   comparison = "Packed in {count} moves{with_hints}, {extra} more than the known route."
   full = "{comparison} Enter goes to the next level, and r tries again."
   for columns in [54, 55, 56, 57, 58, 59, 60, 80] {
     for rows in [17, 18, 19, 20, 23, 24] {
-      var session = ui.Session.new((columns, rows))
-      frame = render(edit session, edit app)
+      player.session = ui.Session.new((columns, rows))
+      frame = player.look()
       top = frame.text().lines().find_where(line => line.contains("Packed"))
         else panic("no verdict")
       fits = fewest_rows(full, columns) <= rows - top
@@ -500,105 +482,88 @@ test "nothing is cut off in level 1's smallest window, whatever keys are pressed
 ) {
   set_time_limit(120s)
   keys = ["a", "d", "d", " ", "\t", "u", "y", "h", "r"]
-  var app = App.new(level.generate(1)), session = ui.Session.new((54, 17))
+  var player = Player.on(level.generate(1), size: (54, 17))
   for choice in choices {
-    expect not press(edit session, edit app, keys[choice % keys.size]).text().contains("…")
+    expect not player.press(keys[choice % keys.size]).text().contains("…")
   }
-}
-
-// Returns the screen after these keys on level 1, once any swing has come to rest.
-fn settled(keys: Str) -> tui.Frame {
-  var app = App.new(level.generate(1)), session = ui.Session.new((80, 24))
-  var frame = press(edit session, edit app, keys)
-  while session.next_timeout() is some(wait) {
-    session.advance(wait)
-    frame = render(edit session, edit app)
-  }
-
-  frame
 }
 
 test "undo brings back a restarted attempt, even after a refusal and a hint" {
-  expect settled("dr").text().contains("Moves        0\n")
-  expect read_board(settled("dr")) == read_board(settled(""))
-  expect settled("dra").text().contains("No room")
-  expect settled("drahu").runs() == settled("d").runs()
-  expect settled("drahu").text().contains("Moves        1\n")
-  expect settled("drahuu").runs() == settled("").runs()
-  expect settled("drahuuu").text().contains("There's nothing to undo.")
+  expect level_1_at_rest("dr").text().contains("Moves        0\n")
+  expect read_board(level_1_at_rest("dr")) == read_board(level_1_at_rest(""))
+  expect level_1_at_rest("dra").text().contains("No room")
+  expect level_1_at_rest("drahu").runs() == level_1_at_rest("d").runs()
+  expect level_1_at_rest("drahu").text().contains("Moves        1\n")
+  expect level_1_at_rest("drahuu").runs() == level_1_at_rest("").runs()
+  expect level_1_at_rest("drahuuu").text().contains("There's nothing to undo.")
 }
 
 test "each level keeps its own attempt, through a second restart and play on another" {
-  expect settled("d\tdrrnu").text().contains("There's nothing to undo.")
-  expect settled("d\tdrrnuha").text().contains("Moves        1 hinted\n")
-  back = settled("d\tdrrnuharp\x7f")
+  expect level_1_at_rest("d\tdrrnu").text().contains("There's nothing to undo.")
+  expect level_1_at_rest("d\tdrrnuha").text().contains("Moves        1 hinted\n")
+  back = level_1_at_rest("d\tdrrnuharp{backspace}")
   expect back.text().contains("Packed in 2 moves, the same as the known route.")
-  expect back.runs() == settled("d\td").runs()
-  expect settled("d\tdrrnuharp\x7fnu").runs() == settled("nha").runs()
+  expect back.runs() == level_1_at_rest("d\td").runs()
+  expect level_1_at_rest("d\tdrrnuharp{backspace}nu").runs() == level_1_at_rest("nha").runs()
 }
 
 test "a new swing ends the kept attempt" {
-  expect settled("d\tdrdu").runs() == settled("d\tduu").runs()
-  expect settled("drdu").runs() == settled("").runs()
-  expect settled("d\tdrduu").text().contains("There's nothing to undo.")
+  expect level_1_at_rest("d\tdrdu").runs() == level_1_at_rest("d\tduu").runs()
+  expect level_1_at_rest("drdu").runs() == level_1_at_rest("").runs()
+  expect level_1_at_rest("d\tdrduu").text().contains("There's nothing to undo.")
 }
 
 test "the screen offers the attempt back just while one is kept" {
   offer = "u brings your attempt back, until you make a swing."
   for keys in ["dr", "d\tdr", "drr", "dr\t", "dra ", "drnp"] {
-    expect frame_after(keys, level.generate(1), (54, 17)).text().contains(offer)
+    expect on_level(1, keys, size: (54, 17)).text().contains(offer)
   }
 
   for keys in ["r", "dur", "dru", "druu", "drd", "drdu", "drn"] {
-    expect settled(keys).text().contains("Fold every pole")
-      and not settled(keys).text().contains(offer)
+    expect level_1_at_rest(keys).text().contains("Fold every pole")
+      and not level_1_at_rest(keys).text().contains(offer)
   }
 }
 
 test "any hint marks the game, until r begins another" {
   for keys in ["h", "hdu", "\tdh", "hnp", "hdru", "hdrnpu", "drh"] {
-    expect (keys, settled(keys).text().count(" hinted\n")) == (keys, 1)
+    expect (keys, level_1_at_rest(keys).text().count(" hinted\n")) == (keys, 1)
   }
 
   for keys in ["", "hr", "hdr", "hn", "drhu", "d\tdh", "d\tdhu"] {
-    expect (keys, settled(keys).text().count("hinted")) == (keys, 0)
+    expect (keys, level_1_at_rest(keys).text().count("hinted")) == (keys, 0)
   }
 }
 
 test "a hinted game's verdict says so, even if the hinted swing was undone" {
-  screen = settled(each("hdhd", "hdhdud", "hdud\td")).text()
+  screen = level_1_at_rest(each("hdhd", "hdhdud", "hdud\td")).text()
   expect screen.contains("Packed in 2 moves with hints, the same as the known route.")
-}
-
-// Returns what the sidebar gives as the best, after these keys on level 1.
-fn best_after(keys: Str) -> Text? {
-  (_, rest) = settled(keys).text().cut_text("Best ")
-  copy (try rest).cut('\n').0.trim()
 }
 
 test "only a packing in fewer moves changes the best" {
   (in_two, in_four) = ("d\td", "dad\td")
-  expect best_after("d\t") is none
-  expect best_after(in_four) == "4"
-  expect best_after("{in_four}r{in_two}") == "2"
-  expect best_after("{in_four}r{in_two}r{in_four}") == "2"
-  expect settled("{in_four}r{in_two}r{in_four}").text().contains("Packed in 4 moves, 2 more")
+  expect level_1_best("d\t") is none
+  expect level_1_best(in_four) == "4"
+  expect level_1_best("{in_four}r{in_two}") == "2"
+  expect level_1_best("{in_four}r{in_two}r{in_four}") == "2"
+  expect level_1_at_rest("{in_four}r{in_two}r{in_four}")
+    .text()
+    .contains("Packed in 4 moves, 2 more")
 }
 
 test "a packing without hints beats a shorter one with them" {
-  expect best_after("hdhd") == "2 hinted" and best_after("hdhdud") == "2 hinted"
-  expect settled("hdhdudrdad\td").text().contains("Packed in 4 moves, 2 more than the known route.")
-  expect best_after("hdhdudrdad\td") == "4"
-  expect best_after("hdhdudrdad\tdrhdhd") == "4"
+  expect level_1_best("hdhd") == "2 hinted" and level_1_best("hdhdud") == "2 hinted"
+  expect level_1_at_rest("hdhdudrdad\td")
+    .text()
+    .contains("Packed in 4 moves, 2 more than the known route.")
+  expect level_1_best("hdhdudrdad\td") == "4"
+  expect level_1_best("hdhdudrdad\tdrhdhd") == "4"
 }
 
 test "a best belongs to its level, and outlasts undo, restart and leaving" {
-  expect best_after("d\td{each("uu", "r", "uunp", "uurrnnpp")}") == "2"
-  expect best_after("d\tdn") is none
+  expect level_1_best("d\td{each("uu", "r", "uunp", "uurrnnpp")}") == "2"
+  expect level_1_best("d\tdn") is none
 }
-
-const up_key = "\x1b[A"
-const down_key = "\x1b[B"
 
 // Returns the list's rows, with one space between their words.
 fn listed(frame: tui.Frame) -> List<Text> {
@@ -613,20 +578,20 @@ fn chosen_row(frame: tui.Frame) -> Text? {
 }
 
 test "l opens the list, with each level's best and the moves of a game under way" {
-  expect screen_after("").contains("h l   hint, level list")
-  var app = App.new(level.generate(1)), session = ui.Session.new((80, 24))
-  _ = press(edit session, edit app, "d\td\rha")
-  app.open_level(40)
-  list = press(edit session, edit app, "l")
+  expect on_made_up_level("").text().contains("h l   hint, level list")
+  var player = Player.on(level.generate(1))
+  _ = player.press("d\td\rha")
+  player.app.open_level(40)
+  list = player.press("l")
   expect list.text().contains("with a best: 1\n") and list.text().contains("known route: 1\n")
   expect listed(list).size == 13 and not list.text().contains("▒")
   expect listed(list)[..2] == ["1 the backyard 2 2 -", "2 the meadow 3 - 1"]
   expect listed(list)[11..] == ["12 the wilderness 12 - -", "> 40 the wilderness 12 - -"]
-  expect press(edit session, edit app, "{down_key}drn").runs() == list.runs()
+  expect player.press("{down}drn").runs() == list.runs()
 
-  screen = press(edit session, edit app, "{up_key.repeat(11)}\r").text()
+  screen = player.press("{up.repeat(11)}\r").text()
   expect screen.contains("Level 2, the meadow") and screen.contains("Moves        1 hinted")
-  expect listed(press(edit session, edit app, "L")).last() == "12 the wilderness 12 - -"
+  expect listed(player.press("L")).last() == "12 the wilderness 12 - -"
 }
 
 test "a later level is listed for its moves, its kept attempt or its best, but not for a hint" {
@@ -646,60 +611,55 @@ test "a later level is listed for its moves, its kept attempt or its best, but n
   }
 
   app.open_level(1)
-  var session = ui.Session.new((80, 24))
-  expect listed(press(edit session, edit app, "l"))[12..]
+  var player = Player.new(app)
+  expect listed(player.press("l"))[12..]
     == ["13 the wilderness 12 - -", "20 the wilderness 12 12 hinted -", "30 the wilderness 12 - 1"]
 }
 
 test "Up and Down stop at the ends of the list" {
-  expect chosen_row(frame_after("l{up_key}{up_key}{down_key}")) == "> 2 the meadow 3 - -"
-  expect chosen_row(frame_after("l{down_key.repeat(14)}{up_key}")) == "> 11 the thicket 10 - -"
+  expect chosen_row(on_made_up_level("l{up}{up}{down}")) == "> 2 the meadow 3 - -"
+  expect chosen_row(on_made_up_level("l{down.repeat(14)}{up}")) == "> 11 the thicket 10 - -"
 }
 
 test "going back from the list changes nothing, not even the held side or a refusal" {
   before = each("d\t ", "a", "h", "d\td", "dr")
-  back = each("l", "\x1b", "{up_key}\r")
-  expect settled("{before}l{down_key}{back}").runs() == settled(before).runs()
+  back = each("l", escape, "{up}\r")
+  expect level_1_at_rest("{before}l{down}{back}").runs() == level_1_at_rest(before).runs()
 }
 
 test "only the list's own keys do anything there" {
-  var app = App.new(level.generate(2)), session = ui.Session.new((80, 24))
-  list = press(edit session, edit app, "hal")
-  others = ["\t", "\x1b[Z", "\x7f", "\x1b[C", "\x1b[D", "\x1b[H", "\x1b[F", "\x1b[5~", "\x1b[6~"]
-  for key in others {
-    expect press(edit session, edit app, key).runs() == list.runs()
-  }
+  var player = Player.on(level.generate(2))
+  list = player.press("hal")
+  others = ["\t", shift_tab, backspace, right, left, "\x1b[H", "\x1b[F", "\x1b[5~", "\x1b[6~"]
+  for key in others { expect player.press(key).runs() == list.runs() }
 
-  expect press(edit session, edit app, "abcdefghijkmnoprstuvwxyz ADURHNP").runs() == list.runs()
-  expect app.progress.game.moves.size == 1 and app.grip == app.progress.game.level.route[0].grip()
-  expect not session.has_quit()
-  _ = press(edit session, edit app, "q")
-  expect session.has_quit()
+  expect player.press("abcdefghijkmnoprstuvwxyz ADURHNP").runs() == list.runs()
+  expect player.game().moves.size == 1 and player.app.grip == player.game().level.route[0].grip()
+  expect not player.session.has_quit()
+  _ = player.press("q")
+  expect player.session.has_quit()
 }
 
 test "the list works in 54 by 17, even from a level that doesn't fit" {
-  expect frame_after("n", size: (54, 17)).text().contains("l lists the levels.")
-  list = frame_after("nl", size: (54, 17))
+  expect on_made_up_level("n", size: (54, 17)).text().contains("l lists the levels.")
+  list = on_made_up_level("nl", size: (54, 17))
   expect listed(list).size == 12 and chosen_row(list) == "> 2 the meadow 3 - -"
   expect list.text().contains("q quit") and not list.text().contains("…")
-  expect frame_after("nl{up_key}\r", size: (54, 17)).text().contains("Level 1, the backyard")
-  expect frame_after("l", size: each((53, 17), (54, 16))).text().contains("window of 54 by 17")
+  expect on_made_up_level("nl{up}\r", size: (54, 17)).text().contains("Level 1, the backyard")
+  expect on_made_up_level("l", size: each((53, 17), (54, 16))).text().contains("window of 54 by 17")
 }
 
 test "no level needs a larger window than before there was a list" {
   (number, columns, rows) = each((1, 54, 17), (2, 58, 18), (4, 62, 18), (12, 78, 24))
-  screen = frame_after("", level.generate(number), (columns, rows)).text()
+  screen = on_level(number, "", size: (columns, rows)).text()
   expect screen.contains("level list") and screen.contains("quit") and not screen.contains("…")
 }
 
 test "every screen has room to say Not saved, and loses nothing else to it" {
   (keys, size) = (each("", "a", "hdhd", "l", "n"), each((80, 24), (54, 17), (40, 10)))
-  var app = App.new(level.generate(1)), session = ui.Session.new(size)
-  usual = words_on(press(edit session, edit app, keys))
-  warned = words_on(session.render((edit provider) => with ui.View = edit provider {
-    show(edit app, is_unsaved: true)
-  }))
-
+  var player = Player.on(level.generate(1), size)
+  usual = words_on(player.press(keys))
+  warned = words_on(player.look(is_unsaved: true))
   expect warned != usual and warned.replace("Not saved ", "") == usual
 }
 
@@ -707,54 +667,54 @@ const nothing_to_redo = "There's nothing to redo."
 
 // Returns whether these keys on level 1 leave this many moves, and y then has nothing to redo.
 fn has_nothing_to_redo(keys: Str, count: Int) -> Bool {
-  screen = settled("{keys}y").text()
+  screen = level_1_at_rest("{keys}y").text()
   screen.contains(nothing_to_redo) and screen.contains("Moves        {count}\n")
 }
 
 test "y redoes the undone swings in the order that they were made, as far as the verdict" {
-  expect settled("d\tduu").text().contains("Moves        0\n")
-  expect settled("d\tduuy").text().contains("Moves        1\n")
-  expect read_board(settled("d\tduuy")) == read_board(settled("d"))
+  expect level_1_at_rest("d\tduu").text().contains("Moves        0\n")
+  expect level_1_at_rest("d\tduuy").text().contains("Moves        1\n")
+  expect read_board(level_1_at_rest("d\tduuy")) == read_board(level_1_at_rest("d"))
 
-  packed = settled("d\tduuyy")
+  packed = level_1_at_rest("d\tduuyy")
   expect packed.text().contains("Packed in 2 moves, the same as the known route.")
-  expect packed.text().contains("Moves        2\n") and best_after("d\tduuyy") == "2"
-  expect settled("d\tduuyyy").runs() == packed.runs()
+  expect packed.text().contains("Moves        2\n") and level_1_best("d\tduuyy") == "2"
+  expect level_1_at_rest("d\tduuyyy").runs() == packed.runs()
 }
 
 test "with nothing to redo, y says so and changes nothing else" {
   expect has_nothing_to_redo("", 0) and has_nothing_to_redo("yd", 1)
   before = each("", "d", "d\t ", "hd", "dr")
-  expect above_message(settled("{before}y")) == above_message(settled(before))
+  expect above_message(level_1_at_rest("{before}y")) == above_message(level_1_at_rest(before))
 }
 
 test "a redone swing is shown passing like any other, and y doesn't cut short a packing" {
-  expect frame_after("duy").runs() == frame_after("d").runs()
-  expect frame_after(each("d\tduy", "d\tdy")).runs() == frame_after("d\td").runs()
-  expect screen_after("duy").contains("•")
+  expect on_made_up_level("duy").runs() == on_made_up_level("d").runs()
+  expect on_made_up_level(each("d\tduy", "d\tdy")).runs() == on_made_up_level("d\td").runs()
+  expect on_made_up_level("duy").text().contains("•")
 }
 
 test "a redone swing's hinge and side are held, whatever was held before" {
-  expect settled("dua").text().contains("No room: that swing would hit a tree.")
-  expect settled("dua\t llY").text().contains("Moves        1\n")
-  expect settled("dua\t llY").runs() == settled("d").runs()
-  expect settled("dua\t llYa").text().contains("Moves        2\n")
-  expect read_board(settled("dua\t llYa")) == read_board(settled(""))
+  expect level_1_at_rest("dua").text().contains("No room: that swing would hit a tree.")
+  expect level_1_at_rest("dua\t llY").text().contains("Moves        1\n")
+  expect level_1_at_rest("dua\t llY").runs() == level_1_at_rest("d").runs()
+  expect level_1_at_rest("dua\t llYa").text().contains("Moves        2\n")
+  expect read_board(level_1_at_rest("dua\t llYa")) == read_board(level_1_at_rest(""))
 }
 
 test "undone swings wait through any key but r that makes no swing and stays on the level" {
-  between = each("\t", " ", "\x1b[C", "a", "u", "p", "\r", "l\r", "l{down_key}\x1b")
-  var app = App.new(level.generate(1)), session = ui.Session.new((80, 24))
-  _ = press(edit session, edit app, "du{between}")
+  between = each("\t", " ", right, "a", "u", "p", "\r", "l\r", "l{down}{escape}")
+  var player = Player.on(level.generate(1))
+  _ = player.press("du{between}")
 
   // This is sent by itself, since Esc and y together are Alt-y.
-  expect press(edit session, edit app, "y").runs() == frame_after("d", level.generate(1)).runs()
+  expect player.press("y").runs() == on_level(1, "d").runs()
 }
 
 test "a hint leaves undone swings waiting, and redoing them leaves its mark" {
-  expect settled("duhy").runs() == settled("hd").runs()
-  expect settled("d\tduhy").text().contains("Packed in 2 moves with hints")
-  expect best_after("d\tduhy") == "2"
+  expect level_1_at_rest("duhy").runs() == level_1_at_rest("hd").runs()
+  expect level_1_at_rest("d\tduhy").text().contains("Packed in 2 moves with hints")
+  expect level_1_best("d\tduhy") == "2"
 }
 
 test "a new swing ends the wait, even if it's the one that was undone" {
@@ -762,24 +722,25 @@ test "a new swing ends the wait, even if it's the one that was undone" {
 }
 
 test "going to another level ends the wait, whichever way it's done" {
-  expect has_nothing_to_redo(each("dun", "dunp", "dul{down_key}\rp", "daurnp"), 0)
+  expect has_nothing_to_redo(each("dun", "dunp", "dul{down}\rp", "daurnp"), 0)
   expect has_nothing_to_redo("daurnpu", 1)
 }
 
 test "undone swings wait with a restarted attempt, and y doesn't lose that" {
   expect has_nothing_to_redo("d\tdur", 0)
-  expect words_on(frame_after("d\tdury", level.generate(1), (54, 17)))
+  expect words_on(on_level(1, "d\tdury", size: (54, 17)))
     .ends_with("{nothing_to_redo} u brings your attempt back, until you make a swing.")
-  expect settled("d\tdur{each("", "y", "r")}uy").runs() == settled("d\td").runs()
+  expect level_1_at_rest("d\tdur{each("", "y", "r")}uy").runs() == level_1_at_rest("d\td").runs()
   expect has_nothing_to_redo("d\tdurd", 1)
 }
 
 test "r with no moves ends the wait, so a hinted packing can't be redone as an unhinted one" {
   redone = "hdhduuryy"
-  expect words_on(settled(redone)).ends_with(nothing_to_redo) and best_after(redone) == "2 hinted"
-  expect settled(redone).text().contains("Moves        0\n")
+  expect words_on(level_1_at_rest(redone)).ends_with(nothing_to_redo)
+    and level_1_best(redone) == "2 hinted"
+  expect level_1_at_rest(redone).text().contains("Moves        0\n")
   expect has_nothing_to_redo("{redone}dur", 0)
-  expect best_after("{redone}duryd\td") == "2"
+  expect level_1_best("{redone}duryd\td") == "2"
 }
 
 test "the same goes for level 12, packed by its hints" {
@@ -790,25 +751,25 @@ test "the same goes for level 12, packed by its hints" {
 }
 
 test "hinted swings wait behind a kept attempt through a second r, and stay hinted" {
-  expect words_on(settled("hdhdurry"))
+  expect words_on(level_1_at_rest("hdhdurry"))
     .ends_with("{nothing_to_redo} u brings your attempt back, until you make a swing.")
-  expect words_on(settled("hdhdurryuy"))
+  expect words_on(level_1_at_rest("hdhdurryuy"))
     .contains("Packed in 2 moves with hints, the same as the known route.")
-  expect best_after("hdhdurryuy") == "2 hinted"
+  expect level_1_best("hdhdurryuy") == "2 hinted"
 }
 
 test "y doesn't redo a restart" { expect has_nothing_to_redo("dru", 1) }
 
 test "undoing too often loses nothing, and a redone swing can be undone again" {
-  var app = App.new(level.generate(2)), session = ui.Session.new((80, 24))
+  var player = Player.on(level.generate(2))
   verdict = "Packed in 3 moves, the same as the known route."
-  expect press(edit session, edit app, "\t\t\ta\t\t\td\t\t\ta").text().contains(verdict)
-  expect press(edit session, edit app, "uuuuu").text().contains("There's nothing to undo.")
-  expect press(edit session, edit app, "yyuyy").text().contains(verdict)
+  expect player.press("\t\t\ta\t\t\td\t\t\ta").text().contains(verdict)
+  expect player.press("uuuuu").text().contains("There's nothing to undo.")
+  expect player.press("yyuyy").text().contains(verdict)
 }
 
 test "the sidebar names every key in level 1's smallest window" {
-  screen = frame_after("", level.generate(1), (54, 17)).text()
+  screen = on_level(1, "", size: (54, 17)).text()
   for row in [
     "←↑↓→  pick a hinge",
     "Tab   next hinge",
@@ -825,35 +786,36 @@ test "the sidebar names every key in level 1's smallest window" {
 }
 
 test "y does nothing in the list, or in a window that's too small" {
-  var app = App.new(level.generate(1))
-  var session = ui.Session.new((54, 17)), narrow = ui.Session.new((53, 17))
-  expect press(edit session, edit app, "dulyl").text().contains("Moves        0\n")
-  expect press(edit narrow, edit app, "yY").text().contains("needs a window of 54 by 17")
-  expect render(edit session, edit app).text().contains("Moves        0\n")
-  expect press(edit session, edit app, "y").text().contains("Moves        1\n")
+  var player = Player.on(level.generate(1), size: (54, 17))
+  expect player.press("dulyl").text().contains("Moves        0\n")
+  player.session.resize((53, 17))
+  expect player.press("yY").text().contains("needs a window of 54 by 17")
+  player.session.resize((54, 17))
+  expect player.look().text().contains("Moves        0\n")
+  expect player.press("y").text().contains("Moves        1\n")
 }
 
 test "a window that's too small says which keys still work, and play begins once it's enlarged" {
-  var app = App.new(level.generate(1)), session = ui.Session.new((40, 10))
-  expect render(edit session, edit app).text().trim_end() == """
+  var player = Player.on(level.generate(1), size: (40, 10))
+  expect player.look().text().trim_end() == """
     This needs a window of 54 by 17.
     p goes back a level, and q quits.
     l lists the levels.
     """
-  expect press(edit session, edit app, "dl").text().trim_end() == """
+  expect player.press("dl").text().trim_end() == """
     This needs a window of 54 by 17.
     l goes back, and q quits.
     """
 
-  _ = press(edit session, edit app, "l")
-  session.resize((80, 24))
-  screen = render(edit session, edit app).text()
+  _ = player.press("l")
+  player.session.resize((80, 24))
+  screen = player.look().text()
   expect screen.contains("Level 1, the backyard") and screen.contains("Moves        0\n")
 }
 
 test "a level opens at its first hinge, whatever was held when it was left" {
-  expect settled("\t np").runs() == settled("").runs()
-  screen = settled("\t npd\tnpd").text()
+  expect level_1_at_rest("\t np").runs() == level_1_at_rest("").runs()
+  screen = level_1_at_rest("\t npd\tnpd").text()
   expect screen.contains("No room: that swing would hit its own pole.")
   expect screen.contains("Moves        1\n")
 }
