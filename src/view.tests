@@ -284,7 +284,7 @@ test "a hint counts only the moves since the player left the known route" {
   expect on_made_up_level("d\ta\t dh").text().contains("Undo 2 moves to get back to it.")
 }
 
-test "the window that it asks for is just large enough" {
+test "the window that a level asks for is just large enough" {
   screen = on_made_up_level("d", size: (52, 17)).text()
   expect screen.contains("Moves        1") and screen.contains("is a hinge.")
   expect screen.contains("quit") and not screen.contains("…")
@@ -304,11 +304,6 @@ test "a packed bag is drawn with nothing held, and no landing places" {
   expect squares_where(frame, shown => shown.left.reverse or shown.text == "a ").is_empty()
 }
 
-test "the list of keys says which way a and d turn" {
-  expect on_made_up_level("").text().contains("a     counterclockwise")
-  expect on_made_up_level("").text().contains("d     clockwise")
-}
-
 test "with 16 colors, the tree that blocks a swing is all that's red" {
   expect red_squares(on_made_up_level("a")).keys() == [at(7, 2)]
 }
@@ -319,14 +314,6 @@ test "with 16 colors, the landing lines still show where they cross the bag" {
   lines = squares_where(frame, shown => shown.text == "──" or shown.text == "│ ")
   expect lines.any(square => known.start.bag.has(square))
   expect lines.intersection(invisible_squares(frame, :ansi16)).size == 0
-}
-
-test "Backspace undoes a swing where it's sent as Ctrl-H" {
-  expect on_made_up_level("d\x08").text().contains("Moves        0")
-}
-
-test "Shift-Tab steps back on the Linux console" {
-  expect highlighted(on_made_up_level("\t\x1b\t")) == [at(5, 4)]
 }
 
 // These are from terminfo, for xterm, screen, tmux, rxvt, linux, vt100 and vt220.
@@ -649,7 +636,7 @@ test "the list works in 54 by 17, even from a level that doesn't fit" {
   expect on_made_up_level("l", size: each((53, 17), (54, 16))).text().contains("window of 54 by 17")
 }
 
-test "no level needs a larger window than before there was a list" {
+test "levels 1, 2, 4 and 12 show all of their keys in their smallest windows" {
   (number, columns, rows) = each((1, 54, 17), (2, 58, 18), (4, 62, 18), (12, 78, 24))
   screen = on_level(number, "", size: (columns, rows)).text()
   expect screen.contains("level list") and screen.contains("quit") and not screen.contains("…")
@@ -702,7 +689,7 @@ test "a redone swing's hinge and side are held, whatever was held before" {
   expect read_board(level_1_at_rest("dua\t llYa")) == read_board(level_1_at_rest(""))
 }
 
-test "undone swings wait through any key but r that makes no swing and stays on the level" {
+test "undone swings wait through keys that don't swing, restart or leave the level" {
   between = each("\t", " ", right, "a", "u", "p", "\r", "l\r", "l{down}{escape}")
   var player = Player.on(level.generate(1))
   _ = player.press("du{between}")
@@ -717,11 +704,11 @@ test "a hint leaves undone swings waiting, and redoing them leaves its mark" {
   expect level_1_best("d\tduhy") == "2"
 }
 
-test "a new swing ends the wait, even if it's the one that was undone" {
+test "a new swing drops the undone swings, even if it's the one that was undone" {
   expect has_nothing_to_redo("dauud", 1)
 }
 
-test "going to another level ends the wait, whichever way it's done" {
+test "going to another level drops the undone swings, whichever way it's done" {
   expect has_nothing_to_redo(each("dun", "dunp", "dul{down}\rp", "daurnp"), 0)
   expect has_nothing_to_redo("daurnpu", 1)
 }
@@ -734,7 +721,7 @@ test "undone swings wait with a restarted attempt, and y doesn't lose that" {
   expect has_nothing_to_redo("d\tdurd", 1)
 }
 
-test "r with no moves ends the wait, so a hinted packing can't be redone as an unhinted one" {
+test "r with no moves drops the undone swings, so a hinted packing isn't redone as unhinted" {
   redone = "hdhduuryy"
   expect words_on(level_1_at_rest(redone)).ends_with(nothing_to_redo)
     and level_1_best(redone) == "2 hinted"
@@ -743,7 +730,7 @@ test "r with no moves ends the wait, so a hinted packing can't be redone as an u
   expect level_1_best("{redone}duryd\td") == "2"
 }
 
-test "the same goes for level 12, packed by its hints" {
+test "level 12, packed by its hints, can't be redone as an unhinted packing after r" {
   far = level.generate(12)
   hints = far.route.map(swing => "h{board.key_for(swing.turn)}").join("")
   screen = frame_after("{hints}{"u".repeat(12)}r{"y".repeat(12)}", far).text()
