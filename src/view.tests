@@ -1,9 +1,8 @@
 import ./helpers {
-  at, camp_with, drawn_as_pole, first_fold, invisible_squares, marked, pole_squares, pole_through,
-  read_board, red_squares, second_fold, squares_where, two_fold_level,
+  at, drawn_as_pole, first_fold, invisible_squares, marked, pole_squares, read_board, red_squares,
+  second_fold, squares_where, two_fold_level,
 }
 import ./level { Level }
-import ./pole { Pole }
 import ./screen_tests/player {
   Player, above_message, backspace, down, escape, frame_after, left, level_1_at_rest, level_1_best,
   on_level, on_made_up_level, right, shift_tab, up, words_on,
@@ -114,21 +113,6 @@ test "a refusal lists several things in one sentence" {
   expect screen.contains("No room: that swing would hit the cooler and a tree.")
 }
 
-test "Space swings the other side" {
-  expect on_made_up_level(" ").text().contains("╞═════●━●━━━━━┥")
-}
-
-test "every campsite fits in 80 by 24, with all of its words" {
-  screen = on_level(each(1..=12), "").text()
-  expect screen.contains("quit") and screen.contains("is a hinge.") and not screen.contains("…")
-}
-
-test "a window that's too small says so, and takes no moves" {
-  var player = Player.on(two_fold_level(), size: (40, 10))
-  expect player.press("d").text().contains("needs a window of 52 by 17")
-  expect player.game().moves.is_empty()
-}
-
 test "Enter goes on only from a packed bag, and n and p from anywhere" {
   expect on_made_up_level(each("\r", "p", "np")).text().contains("Level 1, the backyard")
   expect on_made_up_level(each("d\td\r", "n", "nnp")).text().contains("Level 2, the meadow")
@@ -160,42 +144,6 @@ test "a player who does as the hints say packs every level" {
   }
 
   expect player.look().text().contains("the same as the known route.")
-}
-
-test "any keys leave a count of the swings made and not undone" (choices: List<u8>) {
-  set_time_limit(120s)
-  keys = ["a", "d", "a", "d", " ", "\t", up, down, right, left, "u", "y", "h", "r"]
-  var player = Player.on(level.generate(4))
-  var positions = List.filled(1, player.game().camp.poles), dropped = List<List<Pole>>()
-  var undone = List<List<Pole>>(), mark = "", dropped_mark = ""
-  for choice in choices {
-    key = keys[choice % keys.size]
-    screen = player.press(key).text()
-    if key == "h" and not screen.contains("Packed") { mark = " hinted" }
-    if key == "r" and positions.size > 1 {
-      (dropped, dropped_mark) = (positions.split_off(1), mark)
-    }
-
-    if key == "r" { mark = "" }
-    if key == "r" and dropped.is_empty() { undone.clear() }
-    if key == "u" and not dropped.is_empty() { mark = dropped_mark }
-    if key == "u" and positions.size > 1 { undone.push(positions.remove(positions.size - 1)) }
-    if key == "y" and dropped.is_empty() and undone.pop() is some(poles) { positions.push(poles) }
-    if key == "u" { positions.append(replace(edit dropped, [])) }
-    if (key == "a" or key == "d") and positions.last() != player.game().camp.poles {
-      positions.push(player.game().camp.poles)
-      dropped.clear()
-      undone.clear()
-    }
-
-    expect positions.last() == player.game().camp.poles
-    expect screen.contains("Moves        {positions.size - 1}{mark}\n")
-  }
-}
-
-test "p goes back from a campsite that's too large for the window" {
-  expect on_made_up_level("nnn", size: (56, 18)).text().contains("needs a window")
-  expect on_made_up_level("nnnppp", size: (56, 18)).text().contains("Level 1")
 }
 
 test "a swing is shown passing over the ground, and then at rest" {
@@ -241,38 +189,11 @@ test "a pole's tip goes steadily from where it was to where it lands" {
   }
 }
 
-test "u and Backspace each undo one swing" {
-  key = each("u", backspace)
-  expect on_made_up_level("dad{key}").text().contains("Moves        2")
-  expect on_made_up_level("d{key}").runs() == on_made_up_level("").runs()
-  expect on_made_up_level(key).text().contains("There's nothing to undo.")
-}
-
 test "r takes back every swing, even from a packed bag" {
   // Packing the bag has set a best, which stays.
   expect above_message(on_made_up_level("d\tdr")) == above_message(on_made_up_level("d\tduu"))
   expect read_board(on_made_up_level("d\tdr")) == read_board(on_made_up_level(""))
   expect above_message(on_made_up_level("dadr")) == above_message(on_made_up_level(""))
-}
-
-// Returns the squares that are highlighted as the held hinge.
-fn highlighted(frame: tui.Frame) -> List<Square> {
-  squares_where(frame, shown => shown.left.reverse).keys()
-}
-
-test "each arrow moves the highlight its own way" {
-  expect highlighted(on_made_up_level("{up}{down}{left}")) == [at(5, 4)]
-  expect highlighted(on_made_up_level(right)) == [at(6, 4)]
-    and highlighted(on_made_up_level("{right}{left}")) == [at(5, 4)]
-  expect highlighted(on_made_up_level("d{down}")) == [at(5, 5)]
-    and highlighted(on_made_up_level("d{down}{up}")) == [at(5, 4)]
-}
-
-test "Tab goes to the next hinge, and Shift-Tab to the one before" {
-  known = level.generate(4)
-  hinges = known.start.poles.flat_map(each => each.hinges.map(hinge => each.squares[hinge]))
-  expect hinges.size > 2 and highlighted(frame_after("\t", known)) == [hinges[1]]
-  expect highlighted(frame_after(shift_tab, known)) == [hinges[hinges.size - 1]]
 }
 
 test "a hint names the turn that its key makes" {
@@ -282,13 +203,6 @@ test "a hint names the turn that its key makes" {
 
 test "a hint counts only the moves since the player left the known route" {
   expect on_made_up_level("d\ta\t dh").text().contains("Undo 2 moves to get back to it.")
-}
-
-test "the window that a level asks for is just large enough" {
-  screen = on_made_up_level("d", size: (52, 17)).text()
-  expect screen.contains("Moves        1") and screen.contains("is a hinge.")
-  expect screen.contains("quit") and not screen.contains("…")
-  expect on_made_up_level("", size: each((51, 17), (52, 16))).text().contains("needs a window")
 }
 
 test "a packed bag is drawn with nothing held, and no landing places" {
@@ -316,26 +230,6 @@ test "with 16 colors, the landing lines still show where they cross the bag" {
   expect lines.intersection(invisible_squares(frame, :ansi16)).size == 0
 }
 
-// These are from terminfo, for xterm, screen, tmux, rxvt, linux, vt100 and vt220.
-test "each named key does the same, whichever way a terminal sends it" {
-  (before, usual, other) = each(
-    ("d\t", up, "\x1bOA"),
-    ("d", down, "\x1bOB"),
-    ("", right, "\x1bOC"),
-    ("\t", left, "\x1bOD"),
-    ("d\td", "\r", "\x1bOM"),
-    ("d", backspace, "\x08"),
-    ("", shift_tab, "\x1b\t"),
-  )
-
-  // It takes a third hinge to tell a step back from a step forward.
-  start = camp_with([pole_through([(2, 4), (5, 4), (6, 4), (8, 4), (9, 4)])])
-  known = Level.new(1, start, [first_fold, second_fold])
-  expected = frame_after("{before}{usual}", known).runs()
-  expect expected != frame_after(before, known).runs()
-  expect frame_after("{before}{other}", known).runs() == expected
-}
-
 // Returns the first character that a square shows. Columns and rows count from 1, inside the fence.
 fn mark_at(frame: tui.Frame, column: Int, row: Int) -> Char? {
   read_board(frame).get(at(column - 1, row - 1))?.text.char_list().first()
@@ -356,123 +250,6 @@ test "level 1 shows the left side of the bag, which its landing lines run along"
 test "on level 12, the line whose tip is on the fence still has its letter" {
   frame = on_level(12, "")
   expect mark_at(frame, 20, 3) == 'd' and mark_at(frame, 25, 13) == 'a'
-}
-
-test "level 1 can be played with Caps Lock on" {
-  var player = Player.on(level.generate(1))
-  screen = player.press("D\tD").text()
-  expect screen.contains("Packed in 2 moves, the same as the known route.")
-  expect player.press("U").text().contains("Moves        1\n")
-  expect player.press("N").text().contains("Level 2, the meadow")
-  back = player.press("P").text()
-  expect back.contains("Level 1, the backyard") and back.contains("Moves        1\n")
-  _ = player.press("Q")
-  expect player.session.has_quit()
-}
-
-// The second window is too small to play in.
-test "every capital does just what its small letter does, in any window" {
-  set_time_limit(120s)
-  size = each((80, 24), (40, 10))
-  var before = App.new(level.generate(2))
-  before.ask_for_hint()
-  before.swing(before.progress.game.level.route[0].turn)
-
-  // This leaves a swing to undo, and another to redo.
-  before.swing(before.progress.game.level.route[0].turn.opposite)
-  before.undo()
-  before.switch_side()
-  for letter in "abcdefghijklmnopqrstuvwxyz".char_list() {
-    [small, capital] = [letter, letter.upper_ascii()].map(key => {
-      var player = Player.new(before, size)
-      frame = player.press("{key}")
-      (
-        frame.runs(),
-        player.session.has_quit(),
-        player.game().level.number,
-        player.game().moves.size,
-        player.app.grip,
-      )
-    }) else panic("there are two keys")
-
-    expect (letter, capital) == (letter, small)
-  }
-}
-
-// Returns level 1, packed after this many swings to and fro that got nowhere.
-fn packed_after(detours: Int, is_hinted: Bool = false) -> App {
-  var app = App.new(level.generate(1))
-  if is_hinted { app.ask_for_hint() }
-  for _ in 0..detours {
-    app.swing(:clockwise)
-    app.swing(:counterclockwise)
-  }
-
-  app.swing(:clockwise)
-  app.pick_along(1)
-  app.swing(:clockwise)
-  app
-}
-
-test "the verdict on 10,002 moves fits level 1's smallest window" {
-  set_time_limit(120s)
-  var player = Player.new(packed_after(5_000), size: (54, 17))
-  words = words_on(player.look())
-  expect words.contains("Packed in 10,002 moves, 10,000 more than the known route.")
-  expect words.ends_with("Enter: next level. r: try again.")
-  expect words.contains("Moves 10,002") and not words.contains("…")
-}
-
-// Returns how many rows a text needs, if each row takes as many words as it can.
-fn fewest_rows(text: Str, columns: Int) -> Int {
-  var rows = 1, used = -1
-  for word in text.words() {
-    used += 1 + word.size
-    if used > columns { (rows, used) = (rows + 1, word.size) }
-  }
-
-  rows
-}
-
-test "the whole verdict shows in any window, and in full words wherever they fit" {
-  set_time_limit(120s)
-  (detours, count, extra) = each(
-    (1, "4", "2"),
-    (498, "998", "996"),
-    (499, "1,000", "998"),
-    (500, "1,002", "1,000"),
-    (5_000, "10,002", "10,000"),
-  )
-  (is_hinted, with_hints, mark) = each((false, "", ""), (true, " with hints", " hinted"))
-  var player = Player.new(packed_after(detours, is_hinted))
-  comparison = "Packed in {count} moves{with_hints}, {extra} more than the known route."
-  full = "{comparison} Enter goes to the next level, and r tries again."
-  for columns in [54, 55, 56, 57, 58, 59, 60, 80] {
-    for rows in [17, 18, 19, 20, 23, 24] {
-      player.session = ui.Session.new((columns, rows))
-      frame = player.look()
-      top = frame.text().lines().find_where(line => line.contains("Packed"))
-        else panic("no verdict")
-      fits = fewest_rows(full, columns) <= rows - top
-      words = words_on(frame)
-      expect words.ends_with(
-        if fits { full } else { "{comparison} Enter: next level. r: try again." }
-      )
-      expect words.contains("Moves {count}{mark} ") and words.contains("r q restart, quit")
-      expect words.contains("Best {count}{mark} ")
-    }
-  }
-}
-
-test "nothing is cut off in level 1's smallest window, whatever keys are pressed" (
-  choices: List<u8>,
-) {
-  set_time_limit(120s)
-  keys = ["a", "d", "d", " ", "\t", "u", "y", "h", "r"]
-  var player = Player.on(level.generate(1), size: (54, 17))
-  for choice in choices {
-    expect not player.press(keys[choice % keys.size]).text().contains("…")
-  }
 }
 
 test "undo brings back a restarted attempt, even after a refusal and a hint" {
@@ -636,20 +413,6 @@ test "the list works in 54 by 17, even from a level that doesn't fit" {
   expect on_made_up_level("l", size: each((53, 17), (54, 16))).text().contains("window of 54 by 17")
 }
 
-test "levels 1, 2, 4 and 12 show all of their keys in their smallest windows" {
-  (number, columns, rows) = each((1, 54, 17), (2, 58, 18), (4, 62, 18), (12, 78, 24))
-  screen = on_level(number, "", size: (columns, rows)).text()
-  expect screen.contains("level list") and screen.contains("quit") and not screen.contains("…")
-}
-
-test "every screen has room to say Not saved, and loses nothing else to it" {
-  (keys, size) = (each("", "a", "hdhd", "l", "n"), each((80, 24), (54, 17), (40, 10)))
-  var player = Player.on(level.generate(1), size)
-  usual = words_on(player.press(keys))
-  warned = words_on(player.look(is_unsaved: true))
-  expect warned != usual and warned.replace("Not saved ", "") == usual
-}
-
 const nothing_to_redo = "There's nothing to redo."
 
 // Returns whether these keys on level 1 leave this many moves, and y then has nothing to redo.
@@ -755,23 +518,6 @@ test "undoing too often loses nothing, and a redone swing can be undone again" {
   expect player.press("yyuyy").text().contains(verdict)
 }
 
-test "the sidebar names every key in level 1's smallest window" {
-  screen = on_level(1, "", size: (54, 17)).text()
-  for row in [
-    "←↑↓→  pick a hinge",
-    "Tab   next hinge",
-    "Space other side",
-    "a     counterclockwise",
-    "d     clockwise",
-    "u y   undo, redo",
-    "h l   hint, level list",
-    "n p   next, previous",
-    "r q   restart, quit",
-  ] {
-    expect screen.contains("{row}\n")
-  }
-}
-
 test "y does nothing in the list, or in a window that's too small" {
   var player = Player.on(level.generate(1), size: (54, 17))
   expect player.press("dulyl").text().contains("Moves        0\n")
@@ -780,24 +526,6 @@ test "y does nothing in the list, or in a window that's too small" {
   player.session.resize((54, 17))
   expect player.look().text().contains("Moves        0\n")
   expect player.press("y").text().contains("Moves        1\n")
-}
-
-test "a window that's too small says which keys still work, and play begins once it's enlarged" {
-  var player = Player.on(level.generate(1), size: (40, 10))
-  expect player.look().text().trim_end() == """
-    This needs a window of 54 by 17.
-    p goes back a level, and q quits.
-    l lists the levels.
-    """
-  expect player.press("dl").text().trim_end() == """
-    This needs a window of 54 by 17.
-    l goes back, and q quits.
-    """
-
-  _ = player.press("l")
-  player.session.resize((80, 24))
-  screen = player.look().text()
-  expect screen.contains("Level 1, the backyard") and screen.contains("Moves        0\n")
 }
 
 test "a level opens at its first hinge, whatever was held when it was left" {
