@@ -1,75 +1,43 @@
 // These tests start the real main again and again on a simulated machine, which keeps its disk.
 import codec
 import file_details
-import io
 import extra/tui
 import server/scenarios {
   HostProcess, becomes_true, consistently, main_host, power_loss, read_file_bytes, remove_file,
-  set_disk_fault, start_command, wait, write_file,
+  set_disk_fault, wait, write_file,
 }
 import ./app { App }
 import ./level
 import ./main
 import ./save
+import ./saving_tests/machine {
+  Leaving, SaveAt, at_home, games_save, is_warning, kill, leave, press, quit_after, remove_folder,
+  save_at, screen, start_leaving, usual_save,
+}
 
 with scenarios
 
-const usual_save = "home/.local/state/tentbag/save"
-
-fn at_home(scene: fn()) {
-  scenarios.run(main.main, autostart: false, settings: ["HOME=home"], scene)
-}
-
-fn screen(player: HostProcess) -> Text {
-  var pane = tui.Pane.new(80, 24, 0)
-  _ = pane.push(player.terminal_output().bytes)
-  pane.frame(0).text()
-}
-
-// Types the keys, and waits for the screen to show the text.
-fn press(player: HostProcess, keys: Str, expected: Str) {
-  player.type_text(keys)
-  expect becomes_true(1s, () => screen(player).contains(expected))
-}
-
-fn begin(expected: Str, arguments: Str = "") -> HostProcess {
-  player = start_command(arguments, has_terminal: true)
-  press(player, "", expected)
-  player
-}
-
-fn quit_after(player: HostProcess, keys: Str) {
-  player.type_text("{keys}q")
-  expect player.wait_for_exit(1s) == 0
-}
-
-// Starts the program, and expects it to exit with 1 and say this.
-fn expect_refusal(message: Str) {
-  player = start_command("", has_terminal: true)
-  expect player.wait_for_exit(2s) == 1 and player.terminal_output().contains(message)
-}
-
 test "a start resumes with the hinge that was held, and undo goes back through it" {
   at_home(() => {
-    quit_after(begin("Moves        0"), "d\t")
+    quit_after(usual_save.begin("Moves        0"), "d\t")
 
-    second = begin("Moves        1\n")
+    second = usual_save.begin("Moves        1\n")
     expect not screen(second).contains("Best")
     press(second, "d", "Packed in 2 moves, the same")
     expect screen(second).contains("Best         2\n")
-    second.type_text("uu\x03")
-    expect second.wait_for_exit(1s) == 130
+    second.type_text("uu")
+    expect leave(second, :ctrl_c) == 130
 
-    third = begin("Moves        0\n")
+    third = usual_save.begin("Moves        0\n")
     expect screen(third).contains("Best         2\n") and screen(third).contains("╞═════●━●━━━━━┥")
   })
 }
 
 test "a kept attempt and its hinted mark outlast a quit on another level" {
   at_home(() => {
-    quit_after(begin("Level 1"), "hdrn")
+    quit_after(usual_save.begin("Level 1"), "hdrn")
 
-    player = begin("Level 2, the meadow")
+    player = usual_save.begin("Level 2, the meadow")
     press(player, "p", "u brings your attempt back")
     expect screen(player).contains("Moves        0\n")
     press(player, "u", "Moves        1 hinted")
@@ -79,12 +47,12 @@ test "a kept attempt and its hinted mark outlast a quit on another level" {
 
 test "a redone swing is saved, and an undone one isn't" {
   at_home(() => {
-    first = begin("Moves        0")
+    first = usual_save.begin("Moves        0")
     press(first, "dunpy", "There's nothing to redo.")
     expect screen(first).contains("Moves        0\n")
     quit_after(first, "dauuy")
 
-    second = begin("Moves        1\n")
+    second = usual_save.begin("Moves        1\n")
     press(second, "y", "There's nothing to redo.")
     press(second, "u", "Moves        0\n")
     press(second, "y", "Moves        1\n")
@@ -93,31 +61,31 @@ test "a redone swing is saved, and an undone one isn't" {
 
 test "--level opens a level as it was left, and the list has the saved ones" {
   at_home(() => {
-    quit_after(begin("Level 1"), "d\td\rha")
+    quit_after(usual_save.begin("Level 1"), "d\td\rha")
 
-    player = begin("Level 40", "--level 40")
+    player = usual_save.begin("Level 40", "--level 40")
     press(player, "l", "> 40 ")
     words = screen(player).words().list().join(" ")
     expect words.contains("with a best: 1 Unhinted and no longer than the known route: 1 ")
     expect words.contains(" 1 the backyard 2 2 - 2 the meadow 3 - 1 3 the orchard")
     quit_after(player, "")
 
-    quit_after(begin("Level 40"), "")
-    quit_after(begin("Moves        1 hinted", "--level 2"), "puud\t")
-    press(begin("Moves        1\n", "--level 1"), "d", "Packed in 2 moves")
+    quit_after(usual_save.begin("Level 40"), "")
+    quit_after(usual_save.begin("Moves        1 hinted", "--level 2"), "puud\t")
+    press(usual_save.begin("Moves        1\n", "--level 1"), "d", "Packed in 2 moves")
   })
 }
 
 test "--save comes before XDG_STATE_HOME, and that before HOME" {
   (arguments, path) = each(
-    ("", usual_save),
-    ("XDG_STATE_HOME=", usual_save),
+    ("", usual_save.path),
+    ("XDG_STATE_HOME=", usual_save.path),
     ("XDG_STATE_HOME=state", "state/tentbag/save"),
     ("XDG_STATE_HOME=state --save new/mine", "new/mine"),
   )
   at_home(() => {
-    quit_after(begin("Level 1", arguments), "d")
-    for other in [usual_save, "state/tentbag/save", "new/mine"] {
+    quit_after(SaveAt { path, arguments }.begin("Level 1"), "d")
+    for other in [usual_save.path, "state/tentbag/save", "new/mine"] {
       expect (read_file_bytes(other) is not none) == (other == path)
     }
   })
@@ -125,95 +93,83 @@ test "--save comes before XDG_STATE_HOME, and that before HOME" {
 
 test "a damaged save is named, and left byte for byte as it was" {
   at_home(() => {
-    quit_after(begin("Level 1"), "d\td\rha")
-    good = read_file_bytes(usual_save) else panic("nothing was saved")
+    quit_after(usual_save.begin("Level 1"), "d\td\rha")
+    good = usual_save.contents()
     var altered = copy good
     altered[good.size / 2] ^= 1
     for damaged in [copy "hello".bytes, copy good[..good.size / 2], altered] {
-      write_file(usual_save, damaged)
-      expect_refusal("the save is damaged: {usual_save}")
-      expect read_file_bytes(usual_save) == damaged
+      write_file(usual_save.path, damaged)
+      usual_save.expect_refusal("the save is damaged:")
+      expect usual_save.contents() == damaged
     }
   })
 }
 
 test "a second copy can't play on the same save, but can on another" {
   at_home(() => {
-    press(begin("Level 1"), "d", "Moves        1")
-    expect_refusal("another copy is playing on {usual_save}")
-    quit_after(begin("Moves        0", "--save other"), "")
+    press(usual_save.begin("Level 1"), "d", "Moves        1")
+    usual_save.expect_refusal("another copy is playing on")
+    quit_after(save_at("other").begin("Moves        0"), "")
   })
 }
 
 test "a kill or a power cut loses no key that's two seconds old" {
   at_home(() => {
-    first = begin("Level 1")
+    first = usual_save.begin("Level 1")
     press(first, "d", "Moves        1")
     wait(2s)
-    if each(true, false) { first.signal(:kill) } else { power_loss() }
-    _ = first.wait_for_exit(1s)
-    press(begin("Moves        1"), "\td", "Packed in 2 moves")
+    if each(true, false) { kill(first) } else { power_loss() }
+    press(usual_save.begin("Moves        1"), "\td", "Packed in 2 moves")
   })
 }
 
 test "keys that never pause are saved too, even on a slow disk" {
   at_home(() => {
-    player = begin("Level 1")
+    player = usual_save.begin("Level 1")
     set_disk_fault(:slow(300ms))
     for count in 1..=40 {
       player.type_text(if count % 2 == 1 { "d" } else { "a" })
       wait(100ms)
     }
 
-    player.signal(:kill)
-    _ = player.wait_for_exit(1s)
+    kill(player)
     set_disk_fault(:ok)
-    expect saved_moves() >= 20
+    expect usual_save.level_1_moves() >= 20
   })
-}
-
-fn saved_moves(path: Str = usual_save) -> Int {
-  saved = save.decode(read_file_bytes(path) else panic("no save")) else panic("it's damaged")
-  saved.levels[1].game.swings.size
 }
 
 test "closing the terminal, or a signal, straight after a key loses nothing" {
   at_home(() => {
-    player = begin("Level 1")
+    player = usual_save.begin("Level 1")
     player.type_text("dad")
     wait(1ms)
-    match each("hang up", "term", "end input") {
-      "hang up" => player.signal(:hup)
-      "term" => player.signal(:term)
-      else => player.close_input()
-    }
-
-    expect player.wait_for_exit(1s) is not none and saved_moves() == 3
+    leaving = each<Leaving>(:hang_up, :terminate, :end_input)
+    expect leave(player, leaving) == leaving.exit_code and usual_save.level_1_moves() == 3
   })
 }
 
 test "whatever fails during play, the save opens, with the best that it had" {
   set_time_limit(120s)
   at_home(() => {
-    quit_after(begin("Level 1"), "d\td")
+    quit_after(usual_save.begin("Level 1"), "d\td")
     simulate(() => {
-      player = start_command("", has_terminal: true)
-      for keys in ["r", "d", "q"] {
+      player = usual_save.start()
+      for keys in ["r", "d"] {
         player.type_text(keys)
         wait(1s)
       }
 
-      _ = player.wait_for_exit(1m)
+      _ = leave(player, :quit, limit: 1m)
     })
 
-    expect screen(begin("Level 1")).contains("Best         2\n")
+    expect screen(usual_save.begin("Level 1")).contains("Best         2\n")
   })
 }
 
 test "while writes fail, play goes on and says so, and then all of it is saved" {
   at_home(() => {
-    quit_after(begin("Level 1"), "")
-    player = begin("Level 1")
+    quit_after(usual_save.begin("Level 1"), "")
+    player = usual_save.begin("Level 1")
     set_disk_fault(each(:full, :error), checks_next_run: false)
     press(player, "d", "Not saved")
     expect screen(player).contains("Moves        1")
@@ -222,83 +178,66 @@ test "while writes fail, play goes on and says so, and then all of it is saved" 
     set_disk_fault(:ok)
     press(player, "a", "Moves        2")
     expect becomes_true(1s, () => not screen(player).contains("Not saved"))
-    expect saved_moves() == 2
+    expect usual_save.level_1_moves() == 2
     quit_after(player, "")
   })
 }
 
 test "quitting unsaved says why and exits with 1, and the old save stays" {
   at_home(() => {
-    quit_after(begin("Level 1"), "d")
-    player = begin("Level 1")
+    quit_after(usual_save.begin("Level 1"), "d")
+    player = usual_save.begin("Level 1")
     set_disk_fault(:full)
-    player.type_text("a{each("q", "\x03")}")
-    expect player.wait_for_exit(1s) == 1
-    expect player.terminal_output().contains("your game isn't saved: {usual_save}: ")
-    expect saved_moves() == 1
+    player.type_text("a")
+    expect leave(player, each<Leaving>(:quit, :ctrl_c)) == 1
+    expect usual_save.is_reported_unsaved(player)
+    expect usual_save.level_1_moves() == 1
   })
 }
 
 test "looking at a save changes nothing, so it needs no write" {
   at_home(() => {
-    quit_after(begin("Level 1"), "d")
+    quit_after(usual_save.begin("Level 1"), "d")
     set_disk_fault(:full, optional: true)
-    quit_after(begin("Moves        1"), "ll")
+    quit_after(usual_save.begin("Moves        1"), "ll")
   })
 }
 
-const on_games = "--save games/s"
-
-// Starts with no save at games/s, packs level 1, and gives that a second to be written.
-fn pack_it() -> HostProcess {
-  player = begin("Moves        0", on_games)
-  press(player, "d\td", "Best         2\n")
-  wait(1s)
-  player
-}
-
-fn games_save() -> List<u8> { read_file_bytes("games/s") else panic("there's no save") }
-
-fn another_games_save() -> List<u8> {
-  quit_after(begin("Level 5", "--save other --level 5"), "")
-  read_file_bytes("other") else panic("there's no other save")
-}
-
-fn says_why_unsaved(player: HostProcess) -> Bool {
-  player.terminal_output().contains("your game isn't saved: games/s: ")
+fn another_save() -> List<u8> {
+  quit_after(save_at("other").begin("Level 5", "--level 5"), "")
+  save_at("other").contents()
 }
 
 test "quitting says so if the save was cut short or replaced, even with nothing done since" {
   at_home(() => {
-    player = pack_it()
-    changed = if each(true, false) { copy games_save()[..9] } else { another_games_save() }
+    player = games_save.begin_and_pack()
+    changed = if each(true, false) { copy games_save.contents()[..9] } else { another_save() }
     write_file("games/s", changed)
-    player.type_text(each("q", "\x03"))
-    expect player.wait_for_exit(1s) == 1 and says_why_unsaved(player)
-    expect games_save() == changed
+    expect leave(player, each<Leaving>(:quit, :ctrl_c)) == 1
+    expect games_save.is_reported_unsaved(player)
+    expect games_save.contents() == changed
   })
 }
 
 test "leaving writes a removed or emptied save again, even with nothing done since" {
   at_home(() => {
-    player = pack_it()
+    player = games_save.begin_and_pack()
     if each(true, false) {
       remove_file("games/s")
       quit_after(player, "")
     } else {
       write_file("games/s", "")
-      player.signal(:hup)
-      expect player.wait_for_exit(1s) == 129
+      expect leave(player, :hang_up) == 129
     }
 
-    expect screen(begin("Packed in 2 moves", on_games)).contains("Best         2\n")
+    expect screen(games_save.begin("Packed in 2 moves")).contains("Best         2\n")
   })
 }
 
 test "a save that's replaced by an exact copy of itself hasn't changed" {
   at_home(() => {
-    player = pack_it()
-    exact = games_save()
+    player = games_save.begin_and_pack()
+    exact = games_save.contents()
     remove_file("games/s")
     write_file("games/s", exact)
     press(player, "n", "Level 2")
@@ -309,18 +248,17 @@ test "a save that's replaced by an exact copy of itself hasn't changed" {
 
 test "a backup that's put back during play is left alone, until it's removed" {
   at_home(() => {
-    quit_after(begin("Moves        0", on_games), "d")
-    backup = games_save()
-    player = begin("Moves        1", on_games)
+    quit_after(games_save.begin("Moves        0"), "d")
+    backup = games_save.contents()
+    player = games_save.begin("Moves        1")
     press(player, "\td", "Best         2\n")
     wait(1s)
     write_file("games/s", backup)
     press(player, "n", "Not saved")
 
     if each(true, false) {
-      player.type_text("q")
-      expect player.wait_for_exit(1s) == 1 and games_save() == backup
-      expect not screen(begin("Moves        1\n", on_games)).contains("Best")
+      expect leave(player, :quit) == 1 and games_save.contents() == backup
+      expect not screen(games_save.begin("Moves        1\n")).contains("Best")
     } else {
       remove_file("games/s")
       expect becomes_true(1s, () => not is_warning(player))
@@ -330,13 +268,11 @@ test "a backup that's put back during play is left alone, until it's removed" {
   })
 }
 
-fn expect_level_2_after_packing() { press(begin("Level 2", on_games), "p", "Best         2\n") }
-
-fn is_warning(player: HostProcess) -> Bool { screen(player).contains("Not saved") }
+fn expect_level_2_after_packing() { press(games_save.begin("Level 2"), "p", "Best         2\n") }
 
 // Starts with no save at games/s, and then holds up every call on that folder.
 fn begin_and_stall() -> HostProcess {
-  player = begin("Moves        0", on_games)
+  player = games_save.begin("Moves        0")
   wait(1s)
   set_disk_fault(:stalled("games"))
   player
@@ -354,21 +290,21 @@ test "while the disk is held up, keys answer and every screen says Not saved" {
     set_disk_fault(:ok)
     expect becomes_true(2s, () => not is_warning(player))
     quit_after(player, "")
-    _ = begin("Best         2\n", on_games)
+    _ = games_save.begin("Best         2\n")
   })
 }
 
 test "q waits for a disk that's held up, and the screen says Not saved meanwhile" {
   at_home(() => {
     player = begin_and_stall()
-    player.type_text("d\tdq")
-    expect player.wait_for_exit(2100ms) is none and is_warning(player)
-    player.type_text("u\x03")
-    expect player.wait_for_exit(1m) is none and is_warning(player)
+    player.type_text("d\td")
+    expect leave(player, :quit, limit: 2100ms) is none and is_warning(player)
+    player.type_text("u")
+    expect leave(player, :ctrl_c, limit: 1m) is none and is_warning(player)
 
     set_disk_fault(:ok)
     expect player.wait_for_exit(1s) == 0
-    _ = begin("Packed in 2 moves", on_games)
+    _ = games_save.begin("Packed in 2 moves")
   })
 }
 
@@ -378,23 +314,24 @@ test "a signal waits for a stalled disk, for longer if there was no warning, and
     press(player, "d", "Moves        1")
     (before_signal, limit) = each((0s, 14500ms), (3s, 4500ms))
     wait(before_signal)
-    player.signal(:term)
-    expect player.wait_for_exit(limit - 500ms) is none
+    expect leave(player, :terminate, limit - 500ms) is none
 
     is_back_in_time = each(true, false)
     if is_back_in_time { set_disk_fault(:ok) }
-    expect player.wait_for_exit(1s) == 143 and says_why_unsaved(player) != is_back_in_time
+    expect player.wait_for_exit(1s) == 143
+      and games_save.is_reported_unsaved(player) != is_back_in_time
     set_disk_fault(:ok)
-    _ = begin("Moves        {if is_back_in_time { 1 } else { 0 }}\n", on_games)
+    _ = games_save.begin("Moves        {if is_back_in_time { 1 } else { 0 }}\n")
   })
 }
 
 test "a save that's touched while the last write waits for the disk is noticed too" {
   at_home(() => {
-    player = begin("Moves        0", on_games)
+    player = games_save.begin("Moves        0")
     wait(1s)
     set_disk_fault(:slow(1s))
-    player.type_text("d\tdq")
+    player.type_text("d\td")
+    start_leaving(player, :quit)
 
     // This is during the new file's sync, or else during its folder's.
     wait(each(500ms, 1500ms))
@@ -402,16 +339,16 @@ test "a save that's touched while the last write waits for the disk is noticed t
     write_file("games/s", put_there)
     set_disk_fault(:ok)
     if put_there.is_empty() {
-      expect player.wait_for_exit(3s) == 0 and saved_moves("games/s") == 2
+      expect player.wait_for_exit(3s) == 0 and games_save.level_1_moves() == 2
     } else {
-      expect player.wait_for_exit(3s) == 1 and games_save() == put_there.bytes
+      expect player.wait_for_exit(3s) == 1 and games_save.contents() == put_there.bytes
     }
   })
 }
 
 test "fast play on a healthy disk never says Not saved" {
   at_home(() => {
-    player = begin("Moves        0", on_games)
+    player = games_save.begin("Moves        0")
     for count in 0..100 {
       player.type_text(if count % 2 == 0 { "d" } else { "u" })
       wait(50ms)
@@ -420,23 +357,13 @@ test "fast play on a healthy disk never says Not saved" {
   })
 }
 
-fn remove_games() {
-  main_host().run_function(() => io.remove_tree("games") catch e { panic("{e}") })
-}
-
-fn expect_second_copy_refused() {
-  second = start_command(on_games, has_terminal: true)
-  expect second.wait_for_exit(2s) == 1
-  expect second.terminal_output().contains("another copy is playing on games/s")
-}
-
 test "a removed folder is made again at the next change, and a second copy is kept off it" {
   at_home(() => {
-    player = pack_it()
-    remove_games()
+    player = games_save.begin_and_pack()
+    remove_folder("games")
     press(player, "n", "Level 2")
     expect consistently(2s, () => not is_warning(player)) and read_file_bytes("games/s") is not none
-    expect_second_copy_refused()
+    games_save.expect_refusal("another copy is playing on")
     quit_after(player, "")
     expect_level_2_after_packing()
   })
@@ -444,8 +371,8 @@ test "a removed folder is made again at the next change, and a second copy is ke
 
 test "while a file is in the folder's way, the game is Not saved and keeps trying" {
   at_home(() => {
-    player = pack_it()
-    remove_games()
+    player = games_save.begin_and_pack()
+    remove_folder("games")
     write_file("games", "in the way")
     press(player, "n", "Not saved")
     expect consistently(2s, () => is_warning(player))
@@ -460,24 +387,23 @@ test "while a file is in the folder's way, the game is Not saved and keeps tryin
 
 test "a second copy that starts while the folder is gone keeps the save" {
   at_home(() => {
-    first = pack_it()
-    remove_games()
-    second = begin("Moves        0", on_games)
+    first = games_save.begin_and_pack()
+    remove_folder("games")
+    second = games_save.begin("Moves        0")
     wait(1s)
     remove_file("games/s")
     press(first, "n", "Not saved")
     quit_after(second, "d")
-    first.type_text("q")
-    expect first.wait_for_exit(2s) == 1 and says_why_unsaved(first) and saved_moves("games/s") == 1
+    expect leave(first, :quit, limit: 2s) == 1 and games_save.is_reported_unsaved(first)
+    expect games_save.level_1_moves() == 1
   })
 }
 
 test "with no home and no --save, play goes on, and quitting says that it isn't saved" {
   scenarios.run(main.main, autostart: false, () => {
-    player = begin("Not saved")
+    player = usual_save.begin("Not saved")
     press(player, "d\td", "Best         2\n")
-    player.type_text("q")
-    expect player.wait_for_exit(1s) == 1
+    expect leave(player, :quit) == 1
     expect player.terminal_output()
       .contains("tentbag: your game isn't saved: neither XDG_STATE_HOME nor HOME is set")
   })
@@ -485,8 +411,8 @@ test "with no home and no --save, play goes on, and quitting says that it isn't 
 
 test "a hinted mark alone is saved, but doesn't put its level in the list" {
   at_home(() => {
-    quit_after(begin("Level 13", "--save s -l 13"), "hp")
-    player = begin("Level 12", "--save s")
+    quit_after(save_at("s").begin("Level 13", "-l 13"), "hp")
+    player = save_at("s").begin("Level 12")
     press(player, "l", "> 12 ")
     rows = screen(player).lines().filter(line => line.contains("  the "))
     numbers = rows.filter_map(row => row.replace(">", "").words().first()?.to_int())
@@ -500,7 +426,7 @@ fn has_left_screen(player: HostProcess) -> Bool { player.terminal_output().conta
 
 test "Ctrl-Z writes the last keys before it stops the game, so a kill then loses nothing" {
   at_home(() => {
-    player = begin("Moves        0", on_games)
+    player = games_save.begin("Moves        0")
     set_disk_fault(each(:ok, :slow(100ms)))
     player.type_text("d\td\x1a")
 
@@ -511,38 +437,34 @@ test "Ctrl-Z writes the last keys before it stops the game, so a kill then loses
     }
 
     expect has_left_screen(player)
-    player.signal(:kill)
-    _ = player.wait_for_exit(1s)
-    expect screen(begin("Packed in 2 moves", on_games)).contains("Best         2\n")
+    kill(player)
+    expect screen(games_save.begin("Packed in 2 moves")).contains("Best         2\n")
   })
 }
 
 test "a save is written through a link, which stays a link and gets no lock of its own" {
   at_home(() => {
-    quit_after(begin("Moves        0", "--save real"), "d")
+    quit_after(save_at("real").begin("Moves        0"), "d")
     main_host()
       .run_function(() => file_details.make_symlink("real", "link") catch e { panic("{e}") })
-    quit_after(begin("Moves        1", "--save link"), "\td")
+    quit_after(save_at("link").begin("Moves        1"), "\td")
     expect main_host().run_function(() => file_details.link_target("link") catch e { panic("{e}") })
       == "real".bytes
     expect read_file_bytes("link.lock") is none
-    expect screen(begin("Packed in 2 moves", "--save real")).contains("Best         2\n")
+    expect screen(save_at("real").begin("Packed in 2 moves")).contains("Best         2\n")
   })
 }
 
 test "what's written over the save during play is named on quitting, and again at the next start" {
   at_home(() => {
-    player = pack_it()
+    player = games_save.begin_and_pack()
     write_file("games/s", "hello")
-    player.type_text("q")
-    expect player.wait_for_exit(1s) == 1
+    expect leave(player, :quit) == 1
     expect player.terminal_output()
       .contains("tentbag: your game isn't saved: games/s: it has changed since it was read")
 
-    next = start_command(on_games, has_terminal: true)
-    expect next.wait_for_exit(2s) == 1
-    expect next.terminal_output().contains("tentbag: the save is damaged: games/s")
-    expect games_save() == "hello".bytes
+    games_save.expect_refusal("the save is damaged:")
+    expect games_save.contents() == "hello".bytes
   })
 }
 
@@ -556,11 +478,11 @@ const sample_save = """
 test "a save's bytes stay the same from one version to the next" {
   at_home(() => {
     sample = codec.from_hex(sample_save.replace("\n", "")) else panic("it isn't hex")
-    quit_after(begin("Level 1", "--save s"), "d\td\rhar")
-    expect sample.size == 130 and read_file_bytes("s") == sample
+    quit_after(save_at("s").begin("Level 1"), "d\td\rhar")
+    expect sample.size == 130 and save_at("s").contents() == sample
 
     write_file("earlier", sample)
-    player = begin("Level 2", "--save earlier")
+    player = save_at("earlier").begin("Level 2")
     expect screen(player).contains("Moves        0\n")
     press(player, "u", "Moves        1 hinted\n")
     press(player, "p", "Packed in 2 moves")
@@ -592,14 +514,6 @@ type Age = Int where 1 <= it <= 3
 
 type Step = press(Key) | meddle(Meddling)
 type Steps = List<Step> where it.size <= 12
-
-table Leaving | exit_code: Int | exit_code_if_unsaved: Int {
-  quit        | 0              | 1
-  ctrl_c      | 130            | 1
-  end_input   | 130            | 1
-  hang_up     | 129            | 129
-  terminate   | 143            | 143
-}
 
 // A plain account of a sitting: the play so far, each save that the game has left, and what's there
 // now, which is nothing if it's missing.
@@ -645,9 +559,9 @@ fn Sitting.meddle(edit self, meddling: Meddling) {
   match meddling {
     :remove => remove_file("games/s")
     :remove_lock => remove_file("games/s.lock")
-    :remove_folder => remove_games()
+    :remove_folder => remove_folder("games")
     :block_folder => {
-      remove_games()
+      remove_folder("games")
       write_file("games", "in the way")
     }
     else => {
@@ -662,36 +576,24 @@ fn Sitting.expect_saved_if_unchanged(edit self) {
   if @is_blocked {
     expect read_file_bytes("games") == "in the way".bytes
   } else if @is_changed() {
-    expect games_save() == @there
+    expect games_save.contents() == @there
   } else {
-    expect save.decode(games_save()) == @app.saved()
-    (@there, @is_behind) = (games_save(), false)
+    expect save.decode(games_save.contents()) == @app.saved()
+    (@there, @is_behind) = (games_save.contents(), false)
     @left.push(@there)
   }
-}
-
-fn leave(player: HostProcess, leaving: Leaving) -> Int? {
-  match leaving {
-    :quit => player.type_text("q")
-    :ctrl_c => player.type_text("\x03")
-    :end_input => player.close_input()
-    :hang_up => player.signal(:hup)
-    :terminate => player.signal(:term)
-  }
-
-  player.wait_for_exit(1s)
 }
 
 // Expects the save to end up whole, or else to be left alone with the game saying so.
 fn check_sitting(steps: [Step], leaving: Leaving, is_resumed: Bool) {
   at_home(() => {
-    if is_resumed { quit_after(begin("Level 1", on_games), "") }
-    player = begin("Level 1", on_games)
+    if is_resumed { quit_after(games_save.begin("Level 1"), "") }
+    player = games_save.begin("Level 1")
     wait(1s)
     var sitting = Sitting {
       app: App.new(level.generate(1)),
-      left: [games_save()],
-      there: games_save(),
+      left: [games_save.contents()],
+      there: games_save.contents(),
     }
 
     for step in steps {
@@ -703,7 +605,7 @@ fn check_sitting(steps: [Step], leaving: Leaving, is_resumed: Bool) {
       wait(1s)
       if sitting.is_behind {
         sitting.expect_saved_if_unchanged()
-        if not sitting.is_changed() { expect_second_copy_refused() }
+        if not sitting.is_changed() { games_save.expect_refusal("another copy is playing on") }
       }
 
       // The screen needn't notice a change to the save until there's something to write.
@@ -713,7 +615,8 @@ fn check_sitting(steps: [Step], leaving: Leaving, is_resumed: Bool) {
     }
 
     exit_code = if sitting.is_changed() { leaving.exit_code_if_unsaved } else { leaving.exit_code }
-    expect leave(player, leaving) == exit_code and says_why_unsaved(player) == sitting.is_changed()
+    expect leave(player, leaving) == exit_code
+      and games_save.is_reported_unsaved(player) == sitting.is_changed()
     sitting.expect_saved_if_unchanged()
   })
 }
@@ -727,7 +630,7 @@ test "whatever is done to the save, no play is lost in silence and no change is 
   check_sitting(steps, leaving, is_resumed)
 }
 
-test "that holds for each thing that's done to it, just before each way of leaving" {
+test "each thing that can be done to the save is noticed by each way of leaving" {
   set_time_limit(120s)
   meddling = each<Meddling>(
     :remove,
@@ -756,7 +659,7 @@ type Spells = List<Spell> where it.size <= 5
 // says which of them are unwritten.
 fn check_warnings(spells: [Spell]) {
   at_home(() => {
-    player = begin("Moves        0", on_games)
+    player = games_save.begin("Moves        0")
     wait(1s)
     var ages = List<Duration>(), may_warn = false, healthy_for = 0s
     var pane = tui.Pane.new(80, 24, 0), drawn = 0
@@ -778,7 +681,7 @@ fn check_warnings(spells: [Spell]) {
         shown = pane.frame(0).text()
         expect shown.contains("Moves        {ages.size}\n")
         is_warned = shown.contains("Not saved")
-        oldest_unwritten = ages.get(saved_moves("games/s"))
+        oldest_unwritten = ages.get(games_save.level_1_moves())
         is_overdue = oldest_unwritten is some(age) and age >= 2s
         if oldest_unwritten is none or healthy_for >= 2s { may_warn = false }
         if is_overdue { expect is_warned } else if not may_warn { expect not is_warned }
@@ -797,7 +700,7 @@ test "whenever the disk stalls, Not saved shows once a change is two seconds old
   check_warnings(spells)
 }
 
-test "that holds whether or not play goes on during a stall, and after it" {
+test "Not saved comes and goes on time, whether or not play goes on during a stall and after it" {
   set_time_limit(120s)
   check_warnings([
     Spell { ticks: each(1, 2), is_playing: true, is_stalled: each(true, false) },
