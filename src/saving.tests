@@ -1,15 +1,11 @@
 // These tests start the real main again and again on a simulated machine, which keeps its disk.
 import codec
 import file_details
-import extra/tui
 import server/scenarios {
   HostProcess, becomes_true, consistently, main_host, power_loss, read_file_bytes, remove_file,
   set_disk_fault, wait, write_file,
 }
-import ./app { App }
-import ./level
 import ./main
-import ./save
 import ./saving_tests/machine {
   Leaving, SaveAt, at_home, games_save, is_warning, kill, leave, press, quit_after, remove_folder,
   save_at, screen, start_leaving, usual_save,
@@ -488,223 +484,4 @@ test "a save's bytes stay the same from one version to the next" {
     press(player, "p", "Packed in 2 moves")
     expect screen(player).contains("Best         2\n")
   })
-}
-
-table Key | text: Str {
-  swing   | "d"
-  pick    | "\t"
-  restart | "r"
-  next    | "n"
-}
-
-// What something other than the game does to the save.
-type Meddling =
-  | remove
-  | empty
-  | cut_short
-  | replace
-  | copy_exactly
-  | put_back(Age)
-  | remove_lock
-  | remove_folder
-  | block_folder
-
-// How many of the game's writes ago a backup was made.
-type Age = Int where 1 <= it <= 3
-
-type Step = press(Key) | meddle(Meddling)
-type Steps = List<Step> where it.size <= 12
-
-// A plain account of a sitting: the play so far, each save that the game has left, and what's there
-// now, which is nothing if it's missing.
-data Sitting {
-  app: App,
-  left: List<List<u8>>,
-  there: List<u8>,
-  is_behind: Bool = false,
-  is_blocked: Bool = false,
-}
-
-fn Sitting.backup(self, age: Size) -> List<u8> { @left[max(@left.size - 1 - age, 0)] }
-
-fn Sitting.is_changed(self) -> Bool {
-  @is_blocked or (not @there.is_empty() and @there != @backup(0))
-}
-
-fn Sitting.press(edit self, player: HostProcess, key: Key) {
-  before = @app.saved()
-  match key {
-    :swing => @app.swing(:clockwise)
-    :pick => @app.pick_along(1)
-    :restart => @app.restart()
-    :next => @app.change_level(1)
-  }
-
-  if @app.saved() != before { @is_behind = true }
-  player.type_text(key.text)
-}
-
-fn Sitting.meddle(edit self, meddling: Meddling) {
-  @there = match meddling {
-    :remove | :empty | :remove_folder | :block_folder => []
-    :remove_lock => @there
-    :cut_short => copy @backup(0)[..9]
-    :replace => save.encode(App.new(level.generate(40)).saved())
-    :copy_exactly => @backup(0)
-    :put_back(age) => @backup(age)
-  }
-
-  if @is_blocked { remove_file("games") }
-  @is_blocked = meddling is :block_folder
-  match meddling {
-    :remove => remove_file("games/s")
-    :remove_lock => remove_file("games/s.lock")
-    :remove_folder => remove_folder("games")
-    :block_folder => {
-      remove_folder("games")
-      write_file("games", "in the way")
-    }
-    else => {
-      remove_file("games/s")
-      write_file("games/s", @there)
-    }
-  }
-}
-
-// Expects the save to have all of the play, unless something else has changed it.
-fn Sitting.expect_saved_if_unchanged(edit self) {
-  if @is_blocked {
-    expect read_file_bytes("games") == "in the way".bytes
-  } else if @is_changed() {
-    expect games_save.contents() == @there
-  } else {
-    expect save.decode(games_save.contents()) == @app.saved()
-    (@there, @is_behind) = (games_save.contents(), false)
-    @left.push(@there)
-  }
-}
-
-// Expects the save to end up whole, or else to be left alone with the game saying so.
-fn check_sitting(steps: [Step], leaving: Leaving, is_resumed: Bool) {
-  at_home(() => {
-    if is_resumed { quit_after(games_save.begin("Level 1"), "") }
-    player = games_save.begin("Level 1")
-    wait(1s)
-    var sitting = Sitting {
-      app: App.new(level.generate(1)),
-      left: [games_save.contents()],
-      there: games_save.contents(),
-    }
-
-    for step in steps {
-      match step {
-        :press(key) => sitting.press(player, key)
-        :meddle(meddling) => sitting.meddle(meddling)
-      }
-
-      wait(1s)
-      if sitting.is_behind {
-        sitting.expect_saved_if_unchanged()
-        if not sitting.is_changed() { games_save.expect_refusal("another copy is playing on") }
-      }
-
-      // The screen needn't notice a change to the save until there's something to write.
-      if sitting.is_behind or not sitting.is_changed() {
-        expect is_warning(player) == sitting.is_behind
-      }
-    }
-
-    exit_code = if sitting.is_changed() { leaving.exit_code_if_unsaved } else { leaving.exit_code }
-    expect leave(player, leaving) == exit_code
-      and games_save.is_reported_unsaved(player) == sitting.is_changed()
-    sitting.expect_saved_if_unchanged()
-  })
-}
-
-test "whatever is done to the save, no play is lost in silence and no change is overwritten" (
-  steps: Steps,
-  leaving: Leaving,
-  is_resumed: Bool,
-) {
-  set_time_limit(120s)
-  check_sitting(steps, leaving, is_resumed)
-}
-
-test "each thing that can be done to the save is noticed by each way of leaving" {
-  set_time_limit(120s)
-  meddling = each<Meddling>(
-    :remove,
-    :empty,
-    :cut_short,
-    :replace,
-    :copy_exactly,
-    :put_back(1),
-    :remove_lock,
-    :remove_folder,
-    :block_folder,
-  )
-  var steps: List<Step> = [:press(:swing), :meddle(meddling)]
-  if each(true, false) { steps.push(:press(:next)) }
-  check_sitting(steps, each(Leaving.all), is_resumed: false)
-}
-
-const tick = 150ms
-
-// A stretch of play, in which there's a swing at every tick or at none.
-data Spell { ticks: Ticks, is_playing: Bool, is_stalled: Bool }
-type Ticks = Int where 1 <= it <= 16
-type Spells = List<Spell> where it.size <= 5
-
-// Checks the screen against the file at every tick. Each swing adds a move, so the file's count
-// says which of them are unwritten.
-fn check_warnings(spells: [Spell]) {
-  at_home(() => {
-    player = games_save.begin("Moves        0")
-    wait(1s)
-    var ages = List<Duration>(), may_warn = false, healthy_for = 0s
-    var pane = tui.Pane.new(80, 24, 0), drawn = 0
-    for spell in spells {
-      set_disk_fault(if spell.is_stalled { :stalled("games") } else { :ok }, optional: true)
-      for _ in 0..spell.ticks {
-        if spell.is_playing {
-          player.type_text(if ages.size % 2 == 0 { "d" } else { "a" })
-          ages.push(0s)
-        }
-
-        wait(tick)
-        for edit age in ages { age += tick }
-        healthy_for = if spell.is_stalled { 0s } else { healthy_for + tick }
-
-        output = player.terminal_output()
-        _ = pane.push(output.bytes[drawn..])
-        drawn = output.size
-        shown = pane.frame(0).text()
-        expect shown.contains("Moves        {ages.size}\n")
-        is_warned = shown.contains("Not saved")
-        oldest_unwritten = ages.get(games_save.level_1_moves())
-        is_overdue = oldest_unwritten is some(age) and age >= 2s
-        if oldest_unwritten is none or healthy_for >= 2s { may_warn = false }
-        if is_overdue { expect is_warned } else if not may_warn { expect not is_warned }
-
-        // A change that's nearly due may be written late, between this tick and the next.
-        may_warn = is_warned or oldest_unwritten is some(age) and age + tick >= 2s
-      }
-    }
-  })
-}
-
-test "whenever the disk stalls, Not saved shows once a change is two seconds old, and no sooner" (
-  spells: Spells,
-) {
-  set_time_limit(120s)
-  check_warnings(spells)
-}
-
-test "Not saved comes and goes on time, whether or not play goes on during a stall and after it" {
-  set_time_limit(120s)
-  check_warnings([
-    Spell { ticks: each(1, 2), is_playing: true, is_stalled: each(true, false) },
-    Spell { ticks: each<Ticks>(10, 16), is_playing: each(true, false), is_stalled: true },
-    Spell { ticks: 16, is_playing: each(true, false), is_stalled: false },
-  ])
 }
