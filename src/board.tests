@@ -11,6 +11,18 @@ fn drawn(site: Camp, grip: Grip?) -> Frame {
   frame
 }
 
+fn drawn_refused(site: Camp, swing: Swing) -> Frame {
+  var frame = Frame.new(size(site))
+  draw_refusal(edit frame, site, swing, site.blockers(swing))
+  frame
+}
+
+fn drawn_halfway(site: Camp, swing: Swing) -> Frame {
+  var frame = Frame.new(size(site))
+  draw_midway(edit frame, site, swing, 0.5)
+  frame
+}
+
 test "it draws the fence, the bag, the obstacles and the poles" {
   var site = camp_with(
     [pole_through([(2, 4), (5, 4), (8, 4), (8, 2)]), pole_through([(3, 8), (3, 7), (6, 7)])],
@@ -39,9 +51,7 @@ test "a refusal marks every blocking square, and no other" {
     site = level.generate(number).start
     for swing in site.swings() {
       blockers = site.blockers(swing)
-      var frame = Frame.new(size(site))
-      draw_refusal(edit frame, site, swing, blockers)
-      expect marked(frame) == Set.of(blockers)
+      expect marked(drawn_refused(site, swing)) == Set.of(blockers)
       for square in blockers { kinds.add(site.obstacles.get(square)) }
     }
   }
@@ -53,9 +63,7 @@ test "a refusal marks every blocking square, and no other" {
 test "a refusal tints the rest of the ground that the swing would sweep, and no other" {
   site = level.generate(each(1, 6, 12)).start
   for swing in site.swings() {
-    blockers = site.blockers(swing)
-    var frame = Frame.new(size(site))
-    draw_refusal(edit frame, site, swing, blockers)
+    (frame, blockers) = (drawn_refused(site, swing), site.blockers(swing))
     swept = Set.of(site.ground.squares().filter(square => site.sweeps(swing, square)))
     expect squares_where(frame, shown => shown.right.background == swept_color)
       == swept.difference(Set.of(blockers))
@@ -82,10 +90,7 @@ test "the ground that's painted as the bag is just the ground that wins" {
   expect canvas != grass and not winning.is_empty()
   expect painted_as_bag(drawn(site, none)) == winning
   expect painted_as_bag(drawn(site, swing.grip())) == winning
-
-  var frame = Frame.new(size(site))
-  draw_midway(edit frame, site, swing, 0.5)
-  expect painted_as_bag(frame) == winning
+  expect painted_as_bag(drawn_halfway(site, swing)) == winning
 }
 
 test "the outline runs right around the ground that wins, which shows it without color" {
@@ -128,11 +133,10 @@ fn pictures(site: Camp) -> List<(Frame, List<Square>)> {
   var found = List<(Frame, List<Square>)>()
   for swing in site.swings() {
     blockers = site.blockers(swing)
-    var frame = Frame.new(size(site))
-    if blockers.is_empty() {
-      draw_midway(edit frame, site, swing, 0.5)
+    frame = if blockers.is_empty() {
+      drawn_halfway(site, swing)
     } else {
-      draw_refusal(edit frame, site, swing, blockers)
+      drawn_refused(site, swing)
     }
 
     found.push((frame, blockers))
@@ -159,11 +163,9 @@ test "on any terminal, the grass, the bag, the swept area and each pole have the
   (site, palette) = (level.generate(12).start, each(palettes))
   swing = site.swings().first_where(swing => not site.blockers(swing).is_empty())
     else panic("nothing is blocked")
-  var frame = Frame.new(size(site))
-  draw_refusal(edit frame, site, swing, site.blockers(swing))
 
   var grounds = List<Color>()
-  for square, shown in read_board(on_terminal(frame, palette)) {
+  for square, shown in read_board(on_terminal(drawn_refused(site, swing), palette)) {
     if site.is_free(square) { grounds.push_unique(shown.left.background) }
   }
 
@@ -208,10 +210,7 @@ test "the outline shows wherever nothing stands on it, whatever is held or refus
   swings = site.swings()
   swing = swings[picked % swings.size]
   expect hidden_outline(drawn(site, swing.grip()), site) == []
-
-  var frame = Frame.new(size(site))
-  draw_refusal(edit frame, site, swing, site.blockers(swing))
-  expect hidden_outline(frame, site) == []
+  expect hidden_outline(drawn_refused(site, swing), site) == []
 }
 
 // Lists the squares of a landing line that have nothing on them, from the hinge outward.
