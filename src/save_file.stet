@@ -7,6 +7,7 @@ import crc
 import file_changes { Snapshot }
 import file_details
 import io
+import system
 import ./app { App }
 import ./save { Save }
 
@@ -67,7 +68,8 @@ fn resumed(contents: [u8]) -> App? { App.resume(try save.decode(contents)) }
 // The lock is a file of its own, since each write puts a new file at the save's name. It's beside
 // the save itself, so that a link to the save leads to the same lock.
 fn take_lock(place: Place) -> io.Lock {
-  _ = is_there(place.file)
+  // Check first, so that no lock is left beside something that can't be a save, such as /dev/null.
+  if io.stat(place.file) is some(stat) { check_is_file(place.file, stat) }
   io.make_folders(place.folder)
   io.lock(lock_path(place), lock_wait)
 }
@@ -87,15 +89,15 @@ fn is_in_place(lock: io.Lock, place: Place) -> Bool {
 }
 
 fn read(path: Path) -> Snapshot {
-  if is_there(path) { file_changes.snapshot(path) } else { Snapshot { bytes: none } }
+  stat = io.stat(path) else return Snapshot { bytes: none }
+  check_is_file(path, stat)
+  file_changes.snapshot(path)
 }
 
 // Fails for a folder, and for a pipe or a device, whose reading might never end.
-fn is_there(path: Path) -> Bool {
-  stat = io.stat(path) else return false
+fn check_is_file(path: Path, stat: system.Stat) {
   if stat.kind is :folder { fail io.error(path, :is_folder) }
   if stat.kind is not :file { fail io.error(path, :not_file) }
-  true
 }
 
 // Returns false if the save has been removed, emptied or changed, or can't be read.
@@ -131,31 +133,9 @@ pub fn SaveFile.write(edit self, saved: Save) {
 
   place = @place else fail Trouble { message: "neither XDG_STATE_HOME nor HOME is set" }
   {
-    is_locked = @lock is some(lock) and cores.without_blocking(() => is_in_place(lock, place))
-    if not is_locked {
-      // If the old lock is in place after all, it would keep this copy from taking the new one.
-      @lock = none
-      @lock = cores.without_blocking(() => take_lock(place))
-    }
-
-    snapshot = cores.without_blocking(() => read(place.file))
-    if snapshot.bytes is some(found) and not found.is_empty() and not @own.has(checksum(found)) {
-      fail io.error(place.file, :changed)
-    }
-
-    contents = save.encode(saved)
-    sum = checksum(contents)
-    cores.without_blocking(() => snapshot.replace_if_unchanged(place.file, contents)) catch e {
-      // It may have landed all the same. Look now, before the earlier save can be put back.
-      match checksum_of_file(place) {
-        some(found) => if found == sum or @own.has(found) { @own = Set.of([found]) }
-        none => { @own.add(sum) }
-      }
-
-      fail e
-    }
-
-    @own = Set.of([sum])
+    @keep_lock(place)
+    snapshot = @read_own(place)
+    @replace(place, snapshot, save.encode(saved))
   } catch e {
     reason = match e {
       io.Error(error) => "{error.reason}"
@@ -163,5 +143,43 @@ pub fn SaveFile.write(edit self, saved: Save) {
     }
 
     fail Trouble { message: "{place.file}: {reason}" }
+  }
+}
+
+// Takes the lock again, and makes its folder, unless this copy still holds it.
+fn SaveFile.keep_lock(edit self, place: Place) {
+  if @lock is some(lock) and cores.without_blocking(() => is_in_place(lock, place)) { return }
+
+  // If the old lock is in place after all, it would keep this copy from taking the new one.
+  @lock = none
+  @lock = cores.without_blocking(() => take_lock(place))
+}
+
+// Reads the file, and fails if it holds something that this copy didn't leave there.
+fn SaveFile.read_own(self, place: Place) -> Snapshot {
+  snapshot = cores.without_blocking(() => read(place.file))
+  if snapshot.bytes is some(found) and not found.is_empty() and not @own.has(checksum(found)) {
+    fail io.error(place.file, :changed)
+  }
+
+  snapshot
+}
+
+// Puts the contents in the snapshot's place, and notes what that leaves as this copy's own.
+fn SaveFile.replace(edit self, place: Place, snapshot: Snapshot, contents: [u8]) {
+  sum = checksum(contents)
+  cores.without_blocking(() => snapshot.replace_if_unchanged(place.file, contents)) catch e {
+    @note_failed_write(place, sum)
+    fail e
+  }
+
+  @own = Set.of([sum])
+}
+
+// It may have landed all the same. Look now, before the earlier save can be put back.
+fn SaveFile.note_failed_write(edit self, place: Place, sum: u64) {
+  match checksum_of_file(place) {
+    some(found) => if found == sum or @own.has(found) { @own = Set.of([found]) }
+    none => { @own.add(sum) }
   }
 }

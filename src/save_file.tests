@@ -38,6 +38,7 @@ test "a second copy is refused, even through a link, until the first has ended" 
 test "a save that's a folder, or may not be read, is unreadable" {
   io.make_folders("state/save")
   expect open(place()) fails e and e.message.contains("unreadable: state/save: it's a folder")
+  expect not io.exists("state/save.lock")
   io.remove("state/save")
   io.save("state/save", save.encode(on_level(3)))
   Fs.denied = ["state/save"]
