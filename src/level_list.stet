@@ -3,6 +3,7 @@ import unicode
 import extra/tui { Run, Style }
 import ./best { Best }
 import ./level
+import ./wording
 
 // `moves` are those of a game that's begun and isn't packed.
 pub data Row { number: level.Number, best: Best? = none, moves: Size? = none }
@@ -62,12 +63,7 @@ fn cells(row: Row) -> List<Text> {
     "{row.number}",
     level.place(row.number),
     "{level.route_length(row.number)}",
-    if row.best is some(best) { count_text(best.moves, best.is_hinted) } else { "-" },
+    if row.best is some(best) { wording.count_text(best.moves, best.is_hinted) } else { "-" },
     if row.moves is some(moves) { moves.with_commas() } else { "-" },
   ]
-}
-
-// A count of moves, as the list and the sidebar write it.
-pub fn count_text(count: Int, is_hinted: Bool) -> Text {
-  "{count.with_commas()}{if is_hinted { " hinted" } else { "" }}"
 }

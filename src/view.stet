@@ -4,11 +4,11 @@ import extra/tui { Style }
 import ./app { App, swing_steps }
 import ./best { Best }
 import ./board
-import ./camp { Camp }
-import ./game { Game, Hint, Score }
-import ./grid { Square, Turn }
+import ./game { Game }
+import ./grid { Turn }
 import ./level
 import ./level_list
+import ./wording
 
 const sidebar_width = 22
 const count_rows = 3  // above the sidebar's list of keys
@@ -104,7 +104,7 @@ fn show_level(edit app: App, warning: Str) {
 
       if app.progress.game.score() is some(score) {
         show_verdict(
-          verdict(app.progress.game, score),
+          wording.verdict(app.progress.game, score),
           left,
           columns,
           message_rows + rows - top - height,
@@ -184,7 +184,7 @@ fn sidebar(game: Game, best: Best?) {
 
 // Counts line up, but a long one moves left so as not to be cut off.
 fn count_row(name: Str, count: Int, is_hinted: Bool) -> Text {
-  text = level_list.count_text(count, is_hinted)
+  text = wording.count_text(count, is_hinted)
   "{name} ".pad_end(min(count_column, sidebar_width - text.size)) + text
 }
 
@@ -194,34 +194,13 @@ fn message(app: App) -> (Text, Style) {
     :nothing if app.progress.kept is not none => ("You restarted this level.\n{offer}", Style {})
     :nothing | :swinging(_) =>
       ("Fold every pole into the bag's outline.\nEach corner and ● is a hinge.", Style {})
-    :refused(_, squares) => ("No room: that swing would hit {culprits(app, squares)}.", bad)
+    :refused(_, squares) => (wording.refusal(app.progress.game.camp, app.grip.pole, squares), bad)
     :nothing_to_undo => ("There's nothing to undo.", Style {})
     :nothing_to_redo if app.progress.kept is not none =>
       ("There's nothing to redo.\n{offer}", Style {})
     :nothing_to_redo => ("There's nothing to redo.", Style {})
-    :hint(hint) => (advice(hint), bold)
+    :hint(hint) => (wording.advice(hint), bold)
   }
-}
-
-fn advice(hint: Hint) -> Text {
-  match hint {
-    :swing(swing) =>
-      "The known route swings this part {swing.turn.name}.\nPress {board.key_for(swing.turn)}."
-    :undo(count) =>
-      "You've left the known route, though yours may work.\nUndo {moves(count)} to get back to it."
-  }
-}
-
-fn moves(count: Int) -> Text { count.with_noun("move", "moves") }
-
-fn verdict(game: Game, score: Score) -> Text {
-  comparison = match score {
-    :shorter_by(count) => "{count.with_commas()} fewer than the known route!"
-    :same => "the same as the known route."
-    :longer_by(count) => "{count.with_commas()} more than the known route."
-  }
-
-  "Packed in {moves(game.moves.size)}{if game.is_hinted { " with hints" } else { "" }}, {comparison}"
 }
 
 // A long game's verdict is wider than the campsite, so it may run into the margins. These columns
@@ -234,24 +213,4 @@ fn show_verdict(summary: Str, margin: Size, columns: Size, rows: Int) {
 
   spare = columns - tui.display_width(summary)
   ui.column(padding: ((spare / 2).clamp(0, margin), 0), () => ui.text(text, style: good))
-}
-
-// Names each kind of thing on these squares, as in "a tree and the cooler".
-fn culprits(app: App, squares: [Square]) -> Text {
-  var names = List<Text>()
-  for square in squares {
-    names.push_unique(name_of(app.progress.game.camp, app.grip.pole, square))
-  }
-
-  last = names.pop() else panic("nothing blocked the swing")
-  if names.is_empty() { last } else { "{names.join(", ")} and {last}" }
-}
-
-fn name_of(site: Camp, held_pole: Size, square: Square) -> Text {
-  match site.obstacles.get(square) {
-    some(:fence) => "the fence"
-    some(:tree) => "a tree"
-    some(:cooler) => "the cooler"
-    none => if site.poles[held_pole].squares.has(square) { "its own pole" } else { "another pole" }
-  }
 }

@@ -8,6 +8,7 @@ import ./level { Level }
 import ./screen_tests/player {
   Player, down, frame_after, on_level, on_made_up_level, shift_tab, words_on,
 }
+import ./camp
 
 test "swings are counted beside the known route" {
   expect on_made_up_level("").text().contains("Moves        0")
@@ -74,7 +75,7 @@ test "with 16 colors, the tree that blocks a swing is all that's red" {
 }
 
 // Returns the words for the things on these squares.
-fn things_on(site: Camp, held_pole: Size, squares: [Square]) -> Set<Text> {
+fn things_on(site: camp.Camp, held_pole: Size, squares: [grid.Square]) -> Set<Text> {
   var things = Set<Text>()
   for square in squares {
     if not site.ground.has(square) { things.add("the fence") }
