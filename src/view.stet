@@ -1,11 +1,11 @@
-// What the screen shows, and what each key does.
+// What the screen shows, and where.
 import extra/term_ui as ui
 import extra/tui { Style }
 import ./app { App, swing_steps }
 import ./best { Best }
 import ./board
 import ./game { Game }
-import ./grid { Turn }
+import ./keys
 import ./level
 import ./level_list
 import ./wording
@@ -36,7 +36,7 @@ const key_list: List<(Str, Str)> = [
 
 // This runs again after every key or timer, so change the state only inside a handler.
 pub fn show(edit app: App, is_unsaved: Bool = false) {
-  if is_letter_pressed('q') { ui.quit() }
+  keys.handle_quitting()
   if app.news is :swinging(_) and ui.every("swing", step_time) { app.advance_swing() }
 
   warning = if is_unsaved { "Not saved" } else { "" }
@@ -44,7 +44,8 @@ pub fn show(edit app: App, is_unsaved: Bool = false) {
 }
 
 fn show_list(edit app: App, warning: Str) {
-  if is_letter_pressed('l') or ui.is_pressed(:escape) { return app.close_list() }
+  keys.handle_leaving_list(edit app)
+  if app.chosen is none { return }
 
   ui.with_size((columns, rows) => {
     if columns < list_width or rows < list_height {
@@ -54,9 +55,8 @@ fn show_list(edit app: App, warning: Str) {
       )
     }
 
-    if ui.is_pressed(:up) { app.choose_along(-1) }
-    if ui.is_pressed(:down) { app.choose_along(1) }
-    if ui.is_pressed(:enter) { return app.open_chosen() }
+    keys.handle_choosing(edit app)
+    if app.chosen is none { return }
 
     listed = app.rows()
     chosen = listed.find_where(row => row.number == app.chosen) else panic("nothing is chosen")
@@ -71,9 +71,7 @@ fn show_list(edit app: App, warning: Str) {
 
 fn show_level(edit app: App, warning: Str) {
   // These work even if the campsite doesn't fit the window, so that nobody is stuck on one.
-  if is_letter_pressed('n') { app.change_level(1) }
-  if is_letter_pressed('p') { app.change_level(-1) }
-  if is_letter_pressed('l') { app.open_list() }
+  keys.handle_leaving_level(edit app)
 
   ui.with_size((columns, rows) => {
     (board_width, board_height) = board.size(app.progress.game.camp)
@@ -86,7 +84,7 @@ fn show_level(edit app: App, warning: Str) {
       )
     }
 
-    handle_keys(edit app)
+    keys.handle_play(edit app)
     (left, top) = ((columns - width) / 2, (rows - height) / 2)
     ui.column(height: :fixed(top), () => {})
     ui.column(gap: 1, () => {
@@ -117,40 +115,6 @@ fn show_level(edit app: App, warning: Str) {
   })
 }
 
-fn handle_keys(edit app: App) {
-  if ui.is_pressed(:left) { app.pick_toward(:left) }
-  if ui.is_pressed(:right) { app.pick_toward(:right) }
-  if ui.is_pressed(:up) { app.pick_toward(:up) }
-  if ui.is_pressed(:down) { app.pick_toward(:down) }
-  if ui.is_pressed(:tab) { app.pick_along(1) }
-  if is_shift_tab_pressed() { app.pick_along(-1) }
-  if ui.is_pressed(:char(' ')) { app.switch_side() }
-  for turn in Turn.all {
-    if is_letter_pressed(board.key_for(turn)) { app.swing(turn) }
-  }
-
-  if is_letter_pressed('u') or is_backspace_pressed() { app.undo() }
-  if is_letter_pressed('y') { app.redo() }
-  if is_letter_pressed('r') { app.restart() }
-  if is_letter_pressed('h') { app.ask_for_hint() }
-  if app.progress.game.camp.is_packed() and ui.is_pressed(:enter) { app.change_level(1) }
-}
-
-// With Caps Lock on, this arrives as a capital.
-fn is_letter_pressed(letter: Char) -> Bool {
-  ui.is_pressed(:char(letter)) or ui.is_pressed(:char(letter.upper_ascii()))
-}
-
-// The Linux console sends this as Alt-Tab.
-fn is_shift_tab_pressed() -> Bool {
-  ui.is_pressed(:tab, mods: :shift) or ui.is_pressed(:tab, mods: :alt)
-}
-
-// Some terminals send this as Ctrl-H.
-fn is_backspace_pressed() -> Bool {
-  ui.is_pressed(:backspace) or ui.is_pressed(:char('h'), mods: :ctrl)
-}
-
 fn draw_board(edit frame: tui.Frame, app: App) {
   site = app.progress.game.camp
   match app.news {
@@ -177,8 +141,8 @@ fn sidebar(game: Game, best: Best?) {
   ui.label(count_row("Moves", game.moves.size, game.is_hinted), style: bold)
   ui.label(count_row("Known route", game.level.route.size, is_hinted: false))
   ui.label(if best is some(set) { count_row("Best", set.moves, set.is_hinted) } else { "" })
-  for (keys, action) in key_list {
-    ui.styled_text([tui.Run { text: keys.pad_end(6), style: bold }, tui.Run { text: action }])
+  for (names, action) in key_list {
+    ui.styled_text([tui.Run { text: names.pad_end(6), style: bold }, tui.Run { text: action }])
   }
 }
 
@@ -206,8 +170,8 @@ fn message(app: App) -> (Text, Style) {
 // A long game's verdict is wider than the campsite, so it may run into the margins. These columns
 // and rows are all that the window has left, and words are dropped only if they're too few.
 fn show_verdict(summary: Str, margin: Size, columns: Size, rows: Int) {
-  keys = "Enter goes to the next level, and r tries again."
-  in_full = ["{summary}\n{keys}", "{summary} {keys}"]
+  next = "Enter goes to the next level, and r tries again."
+  in_full = ["{summary}\n{next}", "{summary} {next}"]
   text = in_full.first_where(text => tui.wrap([tui.Run { text }], columns).size <= rows)
     else "{summary} Enter: next level. r: try again."
 

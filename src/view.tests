@@ -9,6 +9,7 @@ import ./screen_tests/player {
   Player, down, frame_after, on_level, on_made_up_level, shift_tab, words_on,
 }
 import ./camp
+import ./grid
 
 test "swings are counted beside the known route" {
   expect on_made_up_level("").text().contains("Moves        0")
@@ -99,7 +100,7 @@ test "each refused key shows all of its blockers, names them, and moves nothing"
     site = player.game().level.start
     for _ in 0..site.poles.sum(each => each.hinges.size) {
       for (keys, turn) in [
-        ("\ta", Turn.counterclockwise),
+        ("\ta", grid.Turn.counterclockwise),
         ("d", :clockwise),
         (" a", :counterclockwise),
         ("d", :clockwise),
