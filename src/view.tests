@@ -11,6 +11,30 @@ import ./screen_tests/player {
 import ./camp
 import ./grid
 
+// README.md shows this screen.
+test "level 1 opens on this screen, in the middle of the window" {
+  expect on_level(1, "", size: (58, 19)).text().trim_end() == """
+
+      Back in the Tent Bag   Level 1, the backyard
+
+      ▒▒▒▒▒▒▒▒▒▒▒▒▒▒▒▒▒▒▒▒▒▒▒▒▒▒▒▒▒▒  Moves        0
+      ▒▒· · · · [==]· · · · · · · ▒▒  Known route  2
+      ▒▒· · · · d · · · · · · · · ▒▒
+      ▒▒· · · · ╭╌╌╌╌╌╌╌╌╌╮ · · · ▒▒  ←↑↓→  pick a hinge
+      ▒▒· · · · ╎ · · · · ╎ · · · ▒▒  Tab   next hinge
+      ▒▒· ╞═════●━●━━━━━┥ ╎ · · · ▒▒  Space other side
+      ▒▒· · · /\\╰╌╌╌╌╌╌╌╌╌╯ /\\· · ▒▒  a     counterclockwise
+      ▒▒· · · · │ · · · /\\· · · · ▒▒  d     clockwise
+      ▒▒· · · /\\a · · · · · · · · ▒▒  u y   undo, redo
+      ▒▒· · · · · · · · · · · · · ▒▒  h l   hint, level list
+      ▒▒▒▒▒▒▒▒▒▒▒▒▒▒▒▒▒▒▒▒▒▒▒▒▒▒▒▒▒▒  n p   next, previous
+                                      r q   restart, quit
+
+      Fold every pole into the bag's outline.
+      Each corner and ● is a hinge.
+    """
+}
+
 test "swings are counted beside the known route" {
   expect on_made_up_level("").text().contains("Moves        0")
     and on_made_up_level("").text().contains("Known route  2")
