@@ -22,6 +22,8 @@ const canvas: Color = :numbered(58)
 const swept_color: Color = :numbered(17)
 const pole_colors: List<Color> = [:numbered(81), :numbered(213), :numbered(252), :numbered(141)]
 const gripped_color: Color = :numbered(226)
+const landing_color: Color = :numbered(244)
+const refused_landing_color: Color = :numbered(229)
 
 pub table key_for(turn: Turn) -> Char {
   :counterclockwise => 'a'
@@ -33,8 +35,8 @@ pub fn size(site: Camp) -> (Int, Int) {
   (2 * site.ground.grown().width(), site.ground.grown().height())
 }
 
-// Draws the camp, with a faint line where each turn would take the part that's held. The line has
-// that turn's key on it.
+// Draws the camp, with a landing line where each turn would take the part that's held. The line
+// has that turn's key on it.
 pub fn draw(edit frame: Frame, site: Camp, grip: Grip?) {
   paint(edit frame, site, resting_tiles(site, grip), grip)
 }
@@ -50,7 +52,7 @@ fn resting_tiles(site: Camp, grip: Grip?) -> Tiles {
   var tiles = ground_tiles(site)
   if grip is some(held) {
     for turn in Turn.all {
-      add_ghost(edit tiles, site, held.swing(turn), :numbered(244))
+      add_landing_line(edit tiles, site, held.swing(turn), landing_color)
     }
 
     add_letters(edit tiles, site, held)
@@ -79,7 +81,7 @@ fn refusal_tiles(site: Camp, swing: Swing, blockers: [Square]) -> Tiles {
   }
 
   var tiles = ground_tiles(site)
-  add_ghost(edit tiles, site, swing, :numbered(229))
+  add_landing_line(edit tiles, site, swing, refused_landing_color)
   add_things(edit tiles, site, swing.grip())
   for square, edit tile in tiles {
     if blockers.has(square) {
@@ -187,19 +189,27 @@ fn outline_text(square: Square, ring: Area) -> Text {
   "╌╌"
 }
 
-// Marks where a swing would land, in thin lines. The bag's outline only takes their color.
-fn add_ghost(edit tiles: Tiles, site: Camp, swing: Swing, color: Color) {
+// Lists the squares on which a swing would land, from the hinge outward.
+fn landing_line(site: Camp, swing: Swing) -> List<Square> {
+  landed = site.poles[swing.pole].swung(swing.hinge, swing.side, swing.turn)
+  line = landed.part(swing.hinge, swing.side)
+  if swing.side is :head { line.reversed() } else { copy line }
+}
+
+// Draws a swing's landing line, which is thin. The bag's outline only takes their color.
+fn add_landing_line(edit tiles: Tiles, site: Camp, swing: Swing, color: Color) {
   claim every square: Square {
     if site.bag.is_beside(square) and shows_outline(old tiles, site, square) {
       shows_outline(tiles, site, square)
     }
   }
 
-  landed = site.poles[swing.pole].swung(swing.hinge, swing.side, swing.turn)
+  // The line joins on to the hinge, whose own square is left for the pole.
+  path = [site.pivot(swing.grip())] + landing_line(site, swing)
   outline = site.bag.outline()
-  for at, square in landed.squares {
-    if swing.side.has(swing.hinge, at) and site.ground.has(square) {
-      (left, right, up, down) = links(landed, at)
+  for at, square in path {
+    if at > 0 and site.ground.has(square) {
+      (left, right, up, down) = links(path, at)
       line = "{line_glyph(left, right, up, down)[Int(Weight.thin)]}{if right { "─" } else { " " }}"
       text = if outline.has(square) { outline_text(square, site.bag.grown()) } else { line }
       tiles[square] = Tile { text, style: Style { color } }
@@ -207,7 +217,8 @@ fn add_ghost(edit tiles: Tiles, site: Camp, swing: Swing, color: Color) {
   }
 }
 
-// Puts each turn's key on the last free square of its line. If both want one square, a has it.
+// Puts each turn's key on the last free square of its landing line. If both want one square, a has
+// it.
 fn add_letters(edit tiles: Tiles, site: Camp, grip: Grip) {
   claim every square: Square {
     tiles.get(square) == (old tiles).get(square) or shows_letter(tiles, square)
@@ -220,13 +231,6 @@ fn add_letters(edit tiles: Tiles, site: Camp, grip: Grip) {
     tiles[spot] = Tile { text: "{key_for(turn)} ", style: Style { color: :numbered(187) } }
     taken = spot
   }
-}
-
-// Lists the squares on which a swing would land, from the hinge outward.
-fn landing_line(site: Camp, swing: Swing) -> List<Square> {
-  moving = site.poles[swing.pole].part(swing.hinge, swing.side)
-  line = moving.map(square => square.turned(site.pivot(swing.grip()), swing.turn))
-  if swing.side is :head { line.reversed() } else { line }
 }
 
 fn add_things(edit tiles: Tiles, site: Camp, grip: Grip?) {
@@ -274,7 +278,7 @@ fn add_poles(edit tiles: Tiles, site: Camp, grip: Grip?) {
 // The part that will swing is drawn in double lines, so that it stands out even without color.
 fn pole_tile(each: Pole, at: Size, gripped: [Square], color: Color) -> Tile {
   here = each.squares[at]
-  (left, right, up, down) = links(each, at)
+  (left, right, up, down) = links(each.squares, at)
   is_gripped = gripped.has(here) or (right and gripped.has(here.shifted(1, 0)))
 
   is_straight_hinge = each.hinges.has(at) and ((left and right) or (up and down))
@@ -287,10 +291,10 @@ fn pole_tile(each: Pole, at: Size, gripped: [Square], color: Color) -> Tile {
   }
 }
 
-// Returns whether a pole goes on from this position to the left, to the right, up and down.
-fn links(each: Pole, at: Size) -> (Bool, Bool, Bool, Bool) {
-  joined = each.squares[max(at - 1, 0)..min(at + 2, each.squares.size)]
-  here = each.squares[at]
+// Returns whether a path goes on from this position to the left, to the right, up and down.
+fn links(path: [Square], at: Size) -> (Bool, Bool, Bool, Bool) {
+  joined = path[max(at - 1, 0)..min(at + 2, path.size)]
+  here = path[at]
   (
     joined.has(here.shifted(-1, 0)),
     joined.has(here.shifted(1, 0)),

@@ -80,7 +80,7 @@ pub fn marked(frame: Frame) -> Set<Square> {
   })
 }
 
-// Returns the squares that show a piece of a pole, as opposed to the faint line of a landing place.
+// Returns the squares that show a piece of a pole, as opposed to a landing line.
 pub fn drawn_as_pole(frame: Frame) -> Set<Square> {
   squares_where(frame, shown => "●━┃┛┓┗┏┥┝┸┰═║╝╗╚╔╡╞╨╥".char_list().has(shown.text.char_list()[0]))
 }

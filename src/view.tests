@@ -60,7 +60,7 @@ test "a game that beats the known route is told so" {
   expect screen.contains("Moves        2") and screen.contains("Known route  4")
 }
 
-test "a packed bag is drawn with nothing held, and no landing places" {
+test "a packed bag is drawn with nothing held, and no landing lines" {
   var player = Player.on(two_fold_level())
   player.session.send_keys("d\td")
   for _ in 1..swing_steps {
