@@ -30,12 +30,12 @@ These are the rules that neither SPEC.md nor README.md gives.
 ### Play
 - A newly picked hinge is held by the side that has fewer squares in the bag. Only the level that I'm on remembers its held hinge and side, and any other opens at its first hinge.
 - Once the bag is packed, swings are ignored until a move is undone. h shows no hint, and y leaves the verdict up.
-- **Restart.** Neither r nor q asks first. r goes back to the first hinge. If it drops any moves, the level keeps that attempt until it's brought back or a swing is made there, and a refused swing or a second r doesn't lose it. u brings it back whole, with its count, hinted mark, held hinge and side and any verdict, and further undos take back its swings one by one.
-- **Redo.** y makes the undone swings again, in the order that they were first made, and never redoes a restart. A redone swing is like any other, can set a best, and leaves its hinge and side held. Undone swings wait until I make a swing with a or d, press r with no moves made and no attempt kept, go to another level or quit. A refused swing, or p on level 1, doesn't lose them. While an attempt is kept they wait behind it, until u brings it back. With nothing to redo, y says "There's nothing to redo." and changes nothing else.
-- **Hints.** Off the known route, a hint gives the fewest moves to undo to get back to it. Any hint marks the game, even one that only says to undo. Undoing or redoing swings leaves the mark, and r always clears it.
+- **Restart.** Neither r nor q asks first. r goes back to the first hinge. It keeps an attempt only if it drops moves. Each level keeps its own until it's brought back or a swing is made there, and nothing else loses it, not even a refused swing or a second r. u brings it back whole, with its count, hinted mark, held hinge and side and any verdict, and further undos take back its swings one by one.
+- **Redo.** y makes the undone swings again, in the order that they were first made, and never redoes a restart. A redone swing is like any other, can set a best, and leaves its hinge and side held. Undone swings wait until I make a swing with a or d, press r with no moves made and no attempt kept, go to another level or quit. Nothing else loses them, not even a refused swing, or p on level 1. While an attempt is kept they wait behind it, until u brings it back. With nothing to redo, y says "There's nothing to redo." and changes nothing else.
+- **Hints.** Any hint marks the game, even one that only says to undo. Undoing or redoing swings leaves the mark, and r always clears it.
 
 ### The screen
-- Where a landing line crosses the bag's outline, that keeps its marks and takes the line's color. A line's letter is on its last free square, counting from the hinge, and a line with no free square has none. If both letters want one square, a has it, and d takes its own line's free square before that, if there is one.
+- The side that's held is yellow. Where a landing line crosses the bag's outline, that keeps its marks and takes the line's color. A line's letter is on its last free square, counting from the hinge, and a line with no free square has none. If both letters want one square, a has it, and d takes its own line's free square before that, if there is one.
 - In the picture of a refused swing, only the blocking squares are red, even with 16 colors. The rest of the swept area is blue, and there are no letters.
 - While an attempt is kept, the screen says that u brings it back whenever it has no refusal or hint to show, even below "There's nothing to redo."
 - Move counts of 1,000 or more have commas. In a hinted game the count is followed by "with hints" in the verdict, and by "hinted" in the sidebar and the list.
@@ -45,8 +45,8 @@ These are the rules that neither SPEC.md nor README.md gives.
 - In the list, Up and Down stop at the ends, and only they, Enter, l, Esc and q do anything, apart from Ctrl-C, Ctrl-L and Ctrl-Z. Enter on the level that I'm on just goes back.
 
 ### Saving
-- A missing or empty save starts afresh, and its folder is made if that's missing too. A start that's refused names the file.
-- **"Not saved"** shows on every screen, with no key pressed, while the save can't be written or once any change has gone two seconds unwritten. A failed write is tried again several times a second. The warning goes once nothing is unwritten, or a write has been made on time.
+- A missing or empty save starts afresh, and its folder is made if that's missing too. A start that's refused says why, names the file and exits with 1. An empty file beside the save, whose name ends in `.lock`, keeps a second copy off it.
+- **"Not saved"** shows on every screen, with no key pressed, and keys still answer at once. A failed write is tried again several times a second. The warning goes once nothing is unwritten, or a write has been made on time.
 - **Leaving.** q and Ctrl-C wait for the disk however long it takes. Meanwhile the screen takes no keys, but still says "Not saved" when that's due. After a signal or a closed terminal, the disk gets four and a half seconds. If what's unwritten was all less than two seconds old, it gets ten more once the terminal has been put back, and then the game gives up. Leaving unsaved says why, and exits with 1 or still ends by its signal. No way of leaving damages the save, not even a kill.
-- **Changes from outside.** The game finds out that the save was changed, removed or emptied at my next change, or when I leave in any way short of a kill, even if I've done nothing since. A file with the same bytes as the game last left there hasn't changed, and the game's own failed or slow writes never count as a change. If a write fails and the file can't be read back either, both the old save and the new count as the game's own, until a later write works or can be read back.
+- **Changes from outside.** The game finds out that the save was changed, removed or emptied at my next change, or when I leave in any way short of a kill, even if I've done nothing since. One that was removed or emptied is then written again. A file with the same bytes as the game last left there hasn't changed, and the game's own failed or slow writes never count as a change. If a write fails and the file can't be read back either, both the old save and the new count as the game's own, until a later write works or can be read back.
 - If the save's folder or lock is removed, the next write makes it again, and a second copy is then kept off as before. If the folder can't be made, or a second copy got there first, the save can't be written.
